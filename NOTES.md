@@ -1,0 +1,21 @@
+# Notes
+
+## Open questions about the spec
+- **What timeout goes with a curve that doesn't reach the target?** The spec only asks that the
+  answer says so. We keep the timeout that was in force, or raise it to the longest wait seen, since
+  the calls show only that the target needs at least that. Jumping to the upper bound would give
+  every call a long trial, whatever share was allowed. So an operation that hangs more often than
+  the target allows climbs to the upper bound, trial by trial, and stays there until it recovers.
+- **A share of what?** We take it to be a share of the timeouts granted for one kind of operation,
+  and not of the time spent waiting. No kind can spend another's share.
+- **How long does the past count?** The spec doesn't say. A service changes, so only each kind's
+  latest calls count, and the user chooses how many.
+
+## Rules that must always hold
+1. A call that timed out or was canceled is never counted as finishing at its cutoff.
+2. When the curve doesn't reach the target, the answer says so.
+3. Every timeout stays within my bounds, even a trial's.
+4. Long trials never exceed their allowed share.
+5. When the curve does reach the target, I get the shortest timeout in my bounds that meets it.
+6. My timeout never shrinks unless the curve shows that the shorter one meets the target.
+7. Calls of one kind never change another kind's timeout.
