@@ -6,6 +6,8 @@
 //
 // Every function here takes calls in the order of `Call.sorts_before`.
 
+part proofs/curve
+
 import big { Integer }
 import ./calls { Call }
 
@@ -20,13 +22,24 @@ const trillion = million * million
 
 // Returns the shortest time at which the curve reaches the target, or none if it never does.
 pub fn time_to_reach(calls: [Call], target: Rate) -> Duration? {
+  claim is_first_to_reach(calls, target, result)
+
+  // The answer is always the time of a call that really finished.
+  claim if result is some(time) { calls.has(Call { outcome: :finished, elapsed: time }) }
+
   allowed = (million - target.units) * trillion
 
   // The share of calls that haven't finished. Each step rounds it up by less than 1.
   var unfinished = million * trillion
   for at, call in calls {
+    invariant 0 <= unfinished <= million * trillion
+    invariant approximates(calls, at, unfinished)
+    invariant every earlier in 0..at { not reaches_at(calls, earlier, target) }
+
+    proof approximation_steps(calls, at, unfinished)
     if call.outcome is not :finished { continue }
     unfinished -= unfinished / (calls.size - at)
+    proof approximation_decides(calls, at, unfinished, target)
     if unfinished <= allowed { return call.elapsed }
 
     is_too_close_to_tell = unfinished - (at + 1) <= allowed
@@ -41,15 +54,60 @@ pub fn time_to_reach(calls: [Call], target: Rate) -> Duration? {
 // Every call starts with the same weight, and one that's cut off hands its weight on to the longer
 // ones. That gives the same curve, and the numbers only grow at calls that were cut off.
 fn reaches_exactly(calls: [Call], last: Size, target: Rate) -> Bool {
-  require last < calls.size
+  require last < calls.size and calls[last].outcome is :finished
+  claim result == reaches_at(calls, last, target)
 
   var numerator = Integer.from_int(1), denominator = Integer.from_int(calls.size)
   for at in 0..last {
+    invariant is_weight(calls, at, numerator.value(), denominator.value())
+
+    proof weight_steps(calls, at, numerator.value(), denominator.value())
     if calls[at].outcome is :finished { continue }
     numerator = numerator.mul_int(calls.size - at)
     denominator = denominator.mul_int(calls.size - at - 1)
   }
 
+  proof weight_decides(calls, last, numerator.value(), denominator.value(), target)
   unfinished = numerator.mul_int(calls.size - last - 1).mul_int(million)
   unfinished.compare(denominator.mul_int(million - target.units)) <= 0
+}
+
+// The claims are written in terms of these definitions, which are never compiled.
+
+// After its first `count` calls, the curve says that `survived / at_risk` of calls are unfinished.
+// Each finished call multiplies that by (n - 1) / n, where n calls were still waiting.
+pub spec fn survived(calls: [Call], count: Int) -> Int {
+  claim result >= 0
+
+  if count <= 0 or count > calls.size { return 1 }
+  before = survived(calls, count - 1)
+  if calls[count - 1].outcome is :finished { before * (calls.size - count) } else { before }
+}
+
+pub spec fn at_risk(calls: [Call], count: Int) -> Int {
+  claim result >= 1
+
+  if count <= 0 or count > calls.size { return 1 }
+  before = at_risk(calls, count - 1)
+  if calls[count - 1].outcome is :finished { before * (calls.size - count + 1) } else { before }
+}
+
+// Whether the call at this position finished, and left the curve at or above the target.
+pub spec fn reaches_at(calls: [Call], at: Int, target: Rate) -> Bool {
+  0 <= at < calls.size
+    and calls[at].outcome is :finished
+    and survived(calls, at + 1) * 1_000_000 <= at_risk(calls, at + 1) * (1_000_000 - target.units)
+}
+
+// Whether `time` is when the curve first reaches the target, or is none and it never does.
+pub spec fn is_first_to_reach(calls: [Call], target: Rate, time: Duration?) -> Bool {
+  if time is none {
+    return every at in 0..calls.size { not reaches_at(calls, at, target) }
+  }
+
+  any at in 0..calls.size {
+    time == calls[at].elapsed
+      and reaches_at(calls, at, target)
+      and every earlier in 0..at { not reaches_at(calls, earlier, target) }
+  }
 }
