@@ -1,0 +1,52 @@
+// The latest calls of one kind, kept in the order that the curve reads them.
+
+import ./calls { Call }
+
+pub type Window {
+  pub readonly arrivals: Deque<Call> = Deque(),  // Oldest first.
+  pub readonly sorted: List<Call> = [],
+}
+  claim is_permutation(@sorted, @arrivals.items())
+  claim is_in_order(@sorted)
+
+pub fn Window.new() -> Window {
+  claim result.arrivals.size == 0
+
+  Window {}
+}
+
+// Adds a call, and forgets the oldest one if there would be more than `capacity`.
+pub fn Window.add(edit self, call: Call, capacity: Int) {
+  spec all = old @arrivals.items() + [call]
+  claim @arrivals.items() == if all.size > capacity { all[1..] } else { all }
+
+  @arrivals.push_back(call)
+  insert_in_order(edit @sorted, call)
+  if @arrivals.size > capacity and @arrivals.pop_front() is some(oldest) {
+    remove_in_order(edit @sorted, oldest)
+  }
+}
+
+fn insert_in_order(edit sorted: List<Call>, call: Call) {
+  proved require is_in_order(sorted)
+  claim is_in_order(sorted) and is_permutation(sorted, old sorted + [call])
+
+  sorted.insert(sorted.partition_point(other => other.sorts_before(call)), call)
+}
+
+fn remove_in_order(edit sorted: List<Call>, call: Call) {
+  proved require is_in_order(sorted) and sorted.has(call)
+  claim is_in_order(sorted) and is_permutation([call] + sorted, old sorted)
+
+  sorted.remove(sorted.partition_point(other => other.sorts_before(call)))
+}
+
+// Calls go from shortest to longest, and at equal times from finished to timed out to canceled.
+pub spec fn is_in_order(calls: [Call]) -> Bool {
+  every j, later in calls {
+    every i in 0..j {
+      calls[i].elapsed < later.elapsed
+        or (calls[i].elapsed == later.elapsed and Int(calls[i].outcome) <= Int(later.outcome))
+    }
+  }
+}
