@@ -1,0 +1,100 @@
+// Learns the timeout for one kind of operation.
+
+import ./calls { Call }
+import ./curve { is_first_to_reach, time_to_reach }
+import ./policy { Policy }
+import ./window { Window }
+
+// What the curve says about a recommended timeout.
+pub type Status =
+  // It's the shortest timeout within the bounds at which the curve meets the target.
+  | on_target
+
+  // The curve first reaches the target at this time, which is above `max`, so the timeout is `max`.
+  | above_max(Duration)
+
+  // The curve never reaches the target, because too many calls were cut off. The timeout is the
+  // previous one or the longest wait in the window, whichever is longer, up to `max`.
+  | not_reached
+
+  // The window has fewer than `min_calls` that finished or timed out, so the timeout hasn't moved.
+  | too_few_calls
+
+pub data Recommendation { timeout: Duration, status: Status }
+
+pub type Learner {
+  pub readonly policy: Policy,
+  pub readonly window: Window,
+  pub readonly recommendation: Recommendation,
+}
+  claim @policy.problem() is none
+  claim @policy.min <= @recommendation.timeout <= @policy.max
+  claim is_honest(@recommendation, @window.sorted, @policy)
+
+pub fn Learner.new(policy: Policy) -> Learner {
+  proved require policy.problem() is none
+  claim result.policy == policy and result.window.arrivals.size == 0
+
+  Learner { policy, window: Window.new(), recommendation: first_recommendation(policy) }
+}
+
+pub fn first_recommendation(policy: Policy) -> Recommendation {
+  Recommendation { timeout: policy.initial else policy.max, status: :too_few_calls }
+}
+
+pub fn Learner.report(edit self, call: Call) {
+  spec all = old @window.arrivals.items() + [call]
+  claim @window.arrivals.items() == if all.size > @policy.window { all[1..] } else { all }
+  claim @policy == old @policy
+
+  // The timeout only shrinks to one that meets the target.
+  claim @recommendation.timeout >= old @recommendation.timeout
+    or @recommendation.status is :on_target
+
+  @window.add(call, @policy.window)
+  @recommendation = recommend(@window.sorted, @policy, @recommendation.timeout)
+}
+
+fn recommend(calls: [Call], policy: Policy, previous: Duration) -> Recommendation {
+  proved require policy.problem() is none and policy.min <= previous <= policy.max
+  claim policy.min <= result.timeout <= policy.max
+  claim is_honest(result, calls, policy)
+  claim result.timeout >= previous or result.status is :on_target
+
+  if calls.count(call => call.outcome is not :canceled) < policy.min_calls {
+    return Recommendation { timeout: previous, status: :too_few_calls }
+  }
+
+  needed = time_to_reach(calls, policy.target) else {
+    // The target needs at least the longest wait. That's no reason to come down to it, since
+    // callers that cancel early say nothing about how long is enough.
+    longest = calls[calls.size - 1].elapsed
+    return Recommendation { timeout: longest.clamp(previous, policy.max), status: :not_reached }
+  }
+
+  if needed > policy.max {
+    return Recommendation { timeout: policy.max, status: :above_max(needed) }
+  }
+
+  Recommendation { timeout: max(needed, policy.min), status: :on_target }
+}
+
+// Whether a recommendation has the status that these calls give it, and the timeout that goes with
+// that status.
+pub spec fn is_honest(recommendation: Recommendation, calls: [Call], policy: Policy) -> Bool {
+  timeout = recommendation.timeout
+  has_enough = calls.count(call => call.outcome is not :canceled) >= policy.min_calls
+  match recommendation.status {
+    :too_few_calls => not has_enough
+    :not_reached => has_enough and is_first_to_reach(calls, policy.target, none)
+    :above_max(needed) => has_enough
+      and is_first_to_reach(calls, policy.target, needed)
+      and needed > policy.max
+      and timeout == policy.max
+    :on_target => has_enough and any call in calls {
+      call.outcome is :finished
+        and is_first_to_reach(calls, policy.target, call.elapsed)
+        and timeout == max(call.elapsed, policy.min)
+    }
+  }
+}
