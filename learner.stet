@@ -1,8 +1,9 @@
 // Learns the timeout for one kind of operation.
 
 import ./calls { Call }
-import ./curve { is_first_to_reach, time_to_reach }
+import ./curve { is_first_to_reach, million, time_to_reach }
 import ./policy { Policy }
+import ./trials { TrialBudget }
 import ./window { Window }
 
 // What the curve says about a recommended timeout.
@@ -22,10 +23,15 @@ pub type Status =
 
 pub data Recommendation { timeout: Duration, status: Status }
 
+// The timeout for one call. A trial's is longer than the recommended one, and any other's equals
+// it. The status is always that of the recommended one.
+pub data Grant { timeout: Duration, is_trial: Bool, status: Status }
+
 pub type Learner {
   pub readonly policy: Policy,
   pub readonly window: Window,
   pub readonly recommendation: Recommendation,
+  pub readonly trials: TrialBudget,
 }
   claim @policy.problem() is none
   claim @policy.min <= @recommendation.timeout <= @policy.max
@@ -33,19 +39,42 @@ pub type Learner {
 
 pub fn Learner.new(policy: Policy) -> Learner {
   proved require policy.problem() is none
-  claim result.policy == policy and result.window.arrivals.size == 0
+  claim result.policy == policy and result.window.arrivals.size == 0 and result.trials.credit == 0
+  claim result.recommendation == first_recommendation(policy)
 
-  Learner { policy, window: Window.new(), recommendation: first_recommendation(policy) }
+  recommendation = first_recommendation(policy)
+  Learner { policy, window: Window.new(), recommendation, trials: TrialBudget.new() }
 }
 
 pub fn first_recommendation(policy: Policy) -> Recommendation {
   Recommendation { timeout: policy.initial else policy.max, status: :too_few_calls }
 }
 
+pub fn Learner.grant(edit self) -> Grant {
+  claim identical(self, Learner { ..old self, trials: @trials })
+  claim @recommendation.timeout <= result.timeout <= @policy.max
+  claim result.is_trial == (result.timeout > @recommendation.timeout)
+  claim result.status == @recommendation.status
+
+  // A trial is paid for out of the share, and the share is only left unused at max.
+  spec earned = old @trials.credit + old @policy.trial_share.units
+  claim @trials.credit + (if result.is_trial { million } else { 0 }) <= earned
+  claim if @recommendation.timeout < @policy.max {
+    @trials.credit + (if result.is_trial { million } else { 0 }) == earned
+  }
+
+  Recommendation { timeout, status } = @recommendation
+
+  // A trial that falls due at max is dropped. Saving it would bring a burst of trials later.
+  is_trial = @trials.next_is_trial(@policy.trial_share) and timeout < @policy.max
+  if not is_trial { return Grant { timeout, is_trial, status } }
+  Grant { timeout: min(timeout * @policy.trial_factor, @policy.max), is_trial, status }
+}
+
 pub fn Learner.report(edit self, call: Call) {
   spec all = old @window.arrivals.items() + [call]
   claim @window.arrivals.items() == if all.size > @policy.window { all[1..] } else { all }
-  claim @policy == old @policy
+  claim @policy == old @policy and @trials == old @trials
 
   // The timeout only shrinks to one that meets the target.
   claim @recommendation.timeout >= old @recommendation.timeout

@@ -57,3 +57,23 @@ test "an outage is forgotten as it leaves the window" {
   learner.report_many(1, :finished, 40ms)
   expect learner.recommendation == Recommendation { timeout: 40ms, status: :on_target }
 }
+
+test "a trial multiplies the timeout, up to max" {
+  (trial_factor, expected) = each((2, 200ms), (7, 700ms), (11, 1s), (Int.max_value(), 1s))
+  var learner = Learner.new(Policy { ..small, initial: 100ms, trial_share: 0.5, trial_factor })
+  expect learner.grant() == Grant { timeout: 100ms, is_trial: false, status: :too_few_calls }
+  expect learner.grant() == Grant { timeout: expected, is_trial: true, status: :too_few_calls }
+}
+
+test "there are no trials at max, and none are saved up there" {
+  var learner = Learner.new(Policy { ..small, initial: 1s, trial_share: 0.1 })
+  for _ in 0..1000 { expect not learner.grant().is_trial }
+
+  learner.report_many(20, :finished, 40ms)
+  var trials = 0
+  for _ in 0..50 {
+    if learner.grant().is_trial { trials += 1 }
+  }
+
+  expect trials == 5
+}
