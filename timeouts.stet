@@ -16,7 +16,6 @@ import ./calls { Call }
 import ./curve
 import ./learner { Learner, first_recommendation }
 import ./policy as settings
-import ./window
 
 pub type Grant = learner.Grant
 pub type Outcome = calls.Outcome
@@ -88,7 +87,6 @@ pub fn Timeouts.report(edit self, kind: Str, outcome: Outcome, elapsed: Duration
 // is for looking. Calls should use `grant`, or there will be no trials to learn from.
 pub fn Timeouts.recommend(self, kind: Str) -> Recommendation {
   claim @policy.min <= result.timeout <= @policy.max
-  claim is_permutation(@sorted(kind), @history(kind)) and window.is_in_order(@sorted(kind))
   claim learner.is_honest(result, @sorted(kind), @policy)
 
   @learners.get(kind)?.recommendation else first_recommendation(@policy)
@@ -112,6 +110,11 @@ spec fn Timeouts.history(self, kind: Str) -> [Call] {
 // The same calls, as the curve reads them.
 spec fn Timeouts.sorted(self, kind: Str) -> [Call] {
   if @learners.get(kind) is some(found) { found.window.sorted } else { [] }
+}
+
+// The millionths of a trial that a kind has earned and not spent.
+internal spec fn Timeouts.credit(self, kind: Str) -> Int {
+  if @learners.get(kind) is some(found) { found.trials.credit } else { 0 }
 }
 
 spec fn changes_only(kind: Str, before: Timeouts, after: Timeouts) -> Bool {

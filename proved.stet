@@ -1,0 +1,47 @@
+// Laws about several calls. This file is only here for its proofs, and users can't import it.
+
+import ./timeouts { Outcome, Policy, Timeouts }
+
+pub type Step = grant(Text) | report(Text, Outcome, Duration) | forget(Text)
+
+// How many timeouts were granted for one kind, and how many were longer than the recommended one.
+pub data Tally { grants: Size = 0, long: Size = 0 }
+
+// Long trials never exceed their share, whatever is granted, reported or forgotten.
+pub fn tally_from_start(policy: Policy, steps: [Step], kind: Str) -> Tally {
+  claim fails == (policy.problem() is not none)
+  claim if succeeds {
+    result.long * 1_000_000 <= result.grants * policy.trial_share.units
+  }
+
+  var timeouts = Timeouts.new(policy)
+  tally(edit timeouts, steps, kind)
+}
+
+// Nor do they come in bursts. Any stretch of calls has fewer than two trials beyond its share.
+pub fn tally(edit timeouts: Timeouts, steps: [Step], kind: Str) -> Tally {
+  spec share = old timeouts.policy.trial_share.units
+  spec saved = (old timeouts).credit(kind)
+  claim result.long * 1_000_000 <= result.grants * share + saved
+  claim result.long * 1_000_000 < result.grants * share + 2_000_000
+
+  var grants = 0, long = 0
+  for at, step in steps {
+    invariant timeouts.policy == old timeouts.policy and 0 <= long <= grants <= at
+    invariant long * 1_000_000 + timeouts.credit(kind) <= grants * share + saved
+
+    match step {
+      :grant(name) => {
+        recommended = timeouts.recommend(name).timeout
+        granted = timeouts.grant(name).timeout
+        if name != kind { continue }
+        grants += 1
+        if granted > recommended { long += 1 }
+      }
+      :report(name, outcome, elapsed) => timeouts.report(name, outcome, elapsed) catch _ {}
+      :forget(name) => timeouts.forget(name)
+    }
+  }
+
+  Tally { grants, long }
+}
