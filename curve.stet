@@ -72,6 +72,45 @@ fn reaches_exactly(calls: [Call], last: Size, target: Rate) -> Bool {
   unfinished.compare(denominator.mul_int(million - target.units)) <= 0
 }
 
+// The curve at a time when some calls ended.
+pub data Point {
+  time: Duration,
+
+  // The calls that ran at least this long. The fewer there are, the rougher the estimate is.
+  at_risk: Int,
+
+  // The calls that finished at this time, and those that timed out or were canceled at it.
+  finished: Int,
+  cut_off: Int,
+
+  // The estimated share of all calls that finish within this time. It's for showing to people, and
+  // may be a rounding error away from the exact share that a target is compared with.
+  completed: F64,
+}
+
+// Returns the whole curve, with a point for each different time.
+pub fn points(calls: [Call]) -> List<Point> {
+  var curve = List<Point>(), unfinished = 1.0, first_tie = 0
+  for at, call in calls {
+    if calls.get(at + 1)?.elapsed == call.elapsed { continue }
+    ties = calls[first_tie..at + 1]
+    waiting = calls.size - first_tie
+    finished = ties.count(tie => tie.outcome is :finished)
+    unfinished *= F64(waiting - finished) / F64(waiting)
+    curve.push(Point {
+      time: call.elapsed,
+      at_risk: waiting,
+      finished,
+      cut_off: ties.size - finished,
+      completed: 1.0 - unfinished,
+    })
+
+    first_tie = at + 1
+  }
+
+  curve
+}
+
 // The claims are written in terms of these definitions, which are never compiled.
 
 // After its first `count` calls, the curve says that `survived / at_risk` of calls are unfinished.

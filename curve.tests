@@ -70,3 +70,26 @@ test "one more call that was cut off never makes the curve look faster" (
   after = time_to_reach(in_order(calls + ended(:timed_out, [cutoff])), rate_of(percent)) else return
   expect time_to_reach(in_order(calls), rate_of(percent)) is some(before) and before <= after
 }
+
+test "the points of a published curve" {
+  steps = points(freireich()).filter(point => point.finished > 0)
+  expect steps.map(point => point.time.ms()) == [6, 7, 10, 13, 16, 22, 23]
+  expect steps.map(point => point.at_risk) == [21, 17, 15, 12, 11, 7, 6]
+  survival = steps.map(point => (1.0 - point.completed).to_fixed(3))
+  expect survival.join(" ") == "0.857 0.807 0.753 0.690 0.627 0.538 0.448"
+}
+
+test "the points agree with the textbook's formula" (samples: List<(Outcome, Millis)>) {
+  calls = calls_of(samples)
+  curve = points(in_order(calls))
+  expect curve.map(point => point.time) == Set.of(calls.map(call => call.elapsed)).keys().sorted()
+  for point in curve {
+    ties = calls.filter(call => call.elapsed == point.time)
+    expect point.at_risk == calls.count(call => call.elapsed >= point.time)
+    expect point.finished == ties.count(call => call.outcome is :finished)
+    expect point.cut_off == ties.count(call => call.outcome is :timed_out | :canceled)
+    (numerator, denominator) = model.survival(calls, point.time)
+    expect numerator.divide_to_float(denominator) is some(exact)
+      and (1.0 - exact - point.completed).abs() < 1e-12
+  }
+}

@@ -19,6 +19,7 @@ import ./policy as settings
 
 pub type Grant = learner.Grant
 pub type Outcome = calls.Outcome
+pub type Point = curve.Point
 pub type Policy = settings.Policy
 pub type PolicyError = settings.PolicyError
 pub type Rate = curve.Rate
@@ -90,6 +91,13 @@ pub fn Timeouts.recommend(self, kind: Str) -> Recommendation {
   claim learner.is_honest(result, @sorted(kind), @policy)
 
   @learners.get(kind)?.recommendation else first_recommendation(@policy)
+}
+
+// Returns a kind's Kaplan-Meier curve, from its shortest call to its longest. It says nothing about
+// the time beyond its last point.
+pub fn Timeouts.curve(self, kind: Str) -> List<Point> {
+  found = @learners.get(kind) else return []
+  curve.points(found.window.sorted)
 }
 
 // Frees all that's kept for a kind, which then starts again as a new one.

@@ -96,3 +96,14 @@ test "it agrees with a plain model" (steps: List<Step>, target: Percent, share: 
     }
   }
 }
+
+test "a kind's curve shows how far it got" {
+  var timeouts = Timeouts.new(eager)
+  expect timeouts.curve("read").is_empty()
+  timeouts.report("read", :timed_out, 50ms)
+  timeouts.report("read", :finished, 20ms)
+  expect timeouts.curve("read") == [
+    Point { time: 20ms, at_risk: 2, finished: 1, cut_off: 0, completed: 0.5 },
+    Point { time: 50ms, at_risk: 1, finished: 0, cut_off: 1, completed: 0.5 },
+  ]
+}
