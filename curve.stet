@@ -51,23 +51,25 @@ pub fn time_to_reach(calls: [Call], target: Rate) -> Duration? {
 
 // Whether the curve has reached the target once the call at `last` is counted, with no rounding.
 //
-// Every call starts with the same weight, and one that's cut off hands its weight on to the longer
-// ones. That gives the same curve, and the numbers only grow at calls that were cut off.
+// Over a run of finished calls the curve's factors cancel, and leave the number waiting after the
+// run over the number waiting before it. So the big numbers only grow where a run starts or ends.
 fn reaches_exactly(calls: [Call], last: Size, target: Rate) -> Bool {
   require last < calls.size and calls[last].outcome is :finished
   claim result == reaches_at(calls, last, target)
 
-  var numerator = Integer.from_int(1), denominator = Integer.from_int(calls.size)
-  for at in 0..last {
-    invariant is_weight(calls, at, numerator.value(), denominator.value())
+  var numerator = Integer.from_int(1), denominator = Integer.from_int(1), in_run = false
+  for at in 0..last + 1 {
+    invariant in_run == (at > 0 and calls[at - 1].outcome is :finished)
+    invariant is_exact(calls, at, numerator.value(), denominator.value(), in_run)
 
-    proof weight_steps(calls, at, numerator.value(), denominator.value())
-    if calls[at].outcome is :finished { continue }
-    numerator = numerator.mul_int(calls.size - at)
-    denominator = denominator.mul_int(calls.size - at - 1)
+    proof exact_steps(calls, at, numerator.value(), denominator.value(), in_run)
+    is_finished = calls[at].outcome is :finished
+    if is_finished and not in_run { denominator = denominator.mul_int(calls.size - at) }
+    if in_run and not is_finished { numerator = numerator.mul_int(calls.size - at) }
+    in_run = is_finished
   }
 
-  proof weight_decides(calls, last, numerator.value(), denominator.value(), target)
+  proof exact_decides(calls, last, numerator.value(), denominator.value(), target)
   unfinished = numerator.mul_int(calls.size - last - 1).mul_int(million)
   unfinished.compare(denominator.mul_int(million - target.units)) <= 0
 }

@@ -1,4 +1,4 @@
-// Why the rounded estimate and the exact weights both follow the Kaplan-Meier curve.
+// Why the rounded estimate and the exact fraction both follow the Kaplan-Meier curve.
 
 part of curve
 
@@ -50,24 +50,32 @@ proof fn approximation_decides(calls: [Call], at: Int, estimate: Int, target: Ra
   scaling_keeps_order(estimate - (at + 1), allowed, at_risk(calls, at + 1))
 }
 
-// Each call that's still waiting stands for `numerator / denominator` of all calls.
-spec fn is_weight(calls: [Call], count: Int, numerator: Int, denominator: Int) -> Bool {
-  denominator >= 1
-    and survived(calls, count) * denominator
-      == at_risk(calls, count) * numerator * (calls.size - count)
+// The fraction is the share of unfinished calls, except that a run that's still open hasn't yet put
+// its factor in the numerator.
+spec fn is_exact(
+  calls: [Call],
+  count: Int,
+  numerator: Int,
+  denominator: Int,
+  in_run: Bool,
+) -> Bool {
+  whole = if in_run { numerator * (calls.size - count) } else { numerator }
+  denominator >= 1 and survived(calls, count) * denominator == at_risk(calls, count) * whole
 }
 
-proof fn weight_steps(calls: [Call], at: Int, numerator: Int, denominator: Int) {
-  require 0 <= at < calls.size - 1, is_weight(calls, at, numerator, denominator)
+proof fn exact_steps(calls: [Call], at: Int, numerator: Int, denominator: Int, in_run: Bool) {
+  require 0 <= at < calls.size, is_exact(calls, at, numerator, denominator, in_run)
 
   spec n = calls.size - at
   claim if calls[at].outcome is :finished {
-    is_weight(calls, at + 1, numerator, denominator)
+    is_exact(calls, at + 1, numerator, if in_run { denominator } else { denominator * n }, true)
   } else {
-    is_weight(calls, at + 1, numerator * n, denominator * (n - 1))
+    is_exact(calls, at + 1, if in_run { numerator * n } else { numerator }, denominator, false)
   }
 
-  multiply_both_sides(survived(calls, at) * denominator, at_risk(calls, at) * numerator * n, n - 1)
+  whole = if in_run { numerator * n } else { numerator }
+  factor = if in_run { n - 1 } else { n * (n - 1) }
+  multiply_both_sides(survived(calls, at) * denominator, at_risk(calls, at) * whole, factor)
 }
 
 proof fn equal_fractions_compare(a: Int, b: Int, c: Int, d: Int, limit: Int) {
@@ -78,21 +86,14 @@ proof fn equal_fractions_compare(a: Int, b: Int, c: Int, d: Int, limit: Int) {
   scaling_keeps_order(c, d * limit, b)
 }
 
-proof fn weight_decides(calls: [Call], at: Int, numerator: Int, denominator: Int, target: Rate) {
+proof fn exact_decides(calls: [Call], at: Int, numerator: Int, denominator: Int, target: Rate) {
   require 0 <= at < calls.size, calls[at].outcome is :finished
-  require is_weight(calls, at, numerator, denominator)
+  require is_exact(calls, at + 1, numerator, denominator, true)
 
-  spec n = calls.size - at
+  spec unfinished = numerator * (calls.size - at - 1) * million
   spec allowed = million - target.units
-  claim reaches_at(calls, at, target) == (numerator * (n - 1) * million <= denominator * allowed)
+  claim reaches_at(calls, at, target) == (unfinished <= denominator * allowed)
 
-  multiply_both_sides(survived(calls, at) * denominator, at_risk(calls, at) * numerator * n, n - 1)
-  unfinished = survived(calls, at + 1) * million
-  equal_fractions_compare(
-    unfinished,
-    at_risk(calls, at + 1),
-    numerator * (n - 1) * million,
-    denominator,
-    allowed,
-  )
+  exact = survived(calls, at + 1) * million
+  equal_fractions_compare(exact, at_risk(calls, at + 1), unfinished, denominator, allowed)
 }
