@@ -1,0 +1,106 @@
+// The package as its users see it, with each call cut off at the timeout that it was granted.
+
+import random { Rng }
+import tasks
+import timeouts { Policy, Recommendation, Timeouts }
+
+const policy = Policy { min: 1ms, max: 60s, target: 0.9, window: 200, min_calls: 20 }
+
+// Makes a call that needs this long, for a caller who gives up at `patience`.
+fn call(edit timeouts: Timeouts, needed: Duration, patience: Duration = forever) {
+  timeout = timeouts.grant("op").timeout
+  expect policy.min <= timeout <= policy.max
+  if needed <= min(timeout, patience) {
+    timeouts.report("op", :finished, needed)
+  } else if patience < timeout {
+    timeouts.report("op", :canceled, patience)
+  } else {
+    timeouts.report("op", :timed_out, timeout)
+  }
+}
+
+fn up_to(edit rng: Rng, longest: Duration) -> Duration { rng.below(longest.micros()) * 1us }
+
+// Returns the mean timeout over calls that need anything up to `longest`, all equally likely.
+fn mean_timeout(
+  edit timeouts: Timeouts,
+  edit rng: Rng,
+  longest: Duration,
+  cancels: F64 = 0.0,
+) -> Duration {
+  var total = 0s
+  for _ in 0..1000 {
+    patience = if rng.chance(cancels) { up_to(edit rng, longest) } else { forever }
+    call(edit timeouts, up_to(edit rng, longest), patience)
+    total += timeouts.recommend("op").timeout
+  }
+
+  total / 1000
+}
+
+test "it settles near the true quantile and stays there, even if many calls are canceled" {
+  cancels = each(0.0, 0.4)
+  var timeouts = Timeouts.new(policy), rng = random.new(each(1..=3))
+  _ = mean_timeout(edit timeouts, edit rng, 100ms, cancels)
+  for _ in 0..4 {
+    expect 85ms <= mean_timeout(edit timeouts, edit rng, 100ms, cancels) <= 100ms
+  }
+}
+
+test "it follows a service that slows down tenfold and then recovers" {
+  var timeouts = Timeouts.new(policy), rng = random.new(each(1..=3))
+  for longest in [100ms, 1s, 100ms] {
+    _ = mean_timeout(edit timeouts, edit rng, longest)
+    expect longest * 85 / 100 <= mean_timeout(edit timeouts, edit rng, longest) <= longest
+  }
+}
+
+test "without trials it can't see beyond its cutoff, and says so" {
+  var timeouts = Timeouts.new(Policy { ..policy, initial: 50ms, trial_share: 0 })
+  for _ in 0..500 { call(edit timeouts, 80ms) }
+  expect timeouts.recommend("op") == Recommendation { timeout: 50ms, status: :not_reached }
+}
+
+test "trials find slow calls that come at a fixed interval" {
+  slow_turn = each(0, 1)
+  var timeouts = Timeouts.new(Policy { ..policy, initial: 50ms })
+  for turn in 0..500 {
+    call(edit timeouts, if turn % 2 == slow_turn { 300ms } else { 10ms })
+  }
+
+  expect timeouts.recommend("op") == Recommendation { timeout: 300ms, status: :on_target }
+}
+
+test "a service that hangs takes the timeout to max, and never meets the target" {
+  var timeouts = Timeouts.new(Policy { ..policy, initial: 50ms })
+  for _ in 0..500 { call(edit timeouts, 24h) }
+  expect timeouts.recommend("op") == Recommendation { timeout: 60s, status: :not_reached }
+}
+
+test "callers who all give up early don't shrink the timeout" {
+  var timeouts = Timeouts.new(policy)
+  for _ in 0..200 { call(edit timeouts, 80ms) }
+  for _ in 0..500 {
+    call(edit timeouts, 80ms, patience: 5ms)
+    expect timeouts.recommend("op").timeout == 80ms
+  }
+}
+
+shared port Learned = Timeouts { grant, report, curve }
+
+test "calls that overlap are all counted, and share one budget for trials" {
+  simulate(only: [], () => {
+    with Learned = Timeouts.new(Policy { ..policy, initial: 5ms, trial_share: 0.25 }) {
+      were_trials = tasks.map_index(40, max_tasks: 8, turn => {
+        grant = Learned.grant("op")
+        elapsed = (turn % 3 + 1) * 1ms
+        _ = tasks.sleep(elapsed)
+        Learned.report("op", :finished, elapsed)
+        grant.is_trial
+      })
+
+      expect 9 <= were_trials.count(was_trial => was_trial) <= 10
+      expect Learned.curve("op").map(point => point.finished) == [14, 13, 13]
+    }
+  })
+}
