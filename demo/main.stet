@@ -1,0 +1,57 @@
+// A program that uses the package. Ten tasks call a pretend search service, which becomes slow,
+// then hangs on some calls, and then recovers.
+
+import tasks
+import timeouts { Outcome, Policy, Status, Timeouts }
+
+// A port lets several tasks use one Timeouts. With a single task, a variable will do.
+shared port Learned = Timeouts { grant, report, recommend }
+
+const policy = Policy { min: 5ms, max: 200ms, target: 0.9, window: 100, min_calls: 20 }
+const calls_per_phase = 300
+
+table Phase | slowest: Duration | hangs_per_100: Int {
+  healthy   | 20ms              | 0
+  slow      | 80ms              | 0
+  hanging   | 20ms              | 30
+  recovered | 20ms              | 0
+}
+
+fn search(phase: Phase) {
+  hangs = Random.below(100) < phase.hangs_per_100
+  _ = tasks.sleep(if hangs { 1h } else { Random.below(phase.slowest.micros()) * 1us })
+}
+
+// This is the part to copy: get a timeout, make the call, and report it however it ended.
+fn timed_search(phase: Phase) -> Outcome {
+  grant = Learned.grant("search")
+  start = Clock.monotonic()
+  outcome: Outcome = match tasks.within(grant.timeout, () => search(phase)) {
+    :whole(_) => :finished
+    :cut_short(_) => if tasks.is_canceled() { :canceled } else { :timed_out }
+  }
+
+  Learned.report("search", outcome, Clock.monotonic() - start)
+  outcome
+}
+
+fn describe(status: Status) -> Text {
+  match status {
+    :on_target => "meets the target"
+    :above_max(needed) => "the target needs {needed}"
+    :not_reached => "the curve doesn't reach the target"
+    :too_few_calls => "too few calls to tell"
+  }
+}
+
+fn main() {
+  with Learned = Timeouts.new(policy) {
+    for phase in Phase.all {
+      outcomes = tasks.map_index(calls_per_phase, max_tasks: 10, _ => timed_search(phase))
+      finished = outcomes.count(outcome => outcome is :finished)
+      learned = Learned.recommend("search")
+      summary = "{phase.name}: {finished} of {calls_per_phase} finished"
+      Console.print("{summary}, timeout {learned.timeout.ms()}ms ({describe(learned.status)})")
+    }
+  }
+}
