@@ -19,3 +19,9 @@
 5. When the curve does reach the target, I get the shortest timeout in my bounds that meets it.
 6. My timeout never shrinks unless the curve shows that the shorter one meets the target.
 7. Calls of one kind never change another kind's timeout.
+
+## Other rules that a user would notice
+- Trials come at uneven intervals, and the same calls always get the same ones.
+- A trial's `status` is that of the recommended timeout, and not of the longer one.
+- A reported time is taken as it is, even if it's above `max` or no timeout was granted for it.
+- Canceled calls take places in the window, so a flood of them brings back `:too_few_calls`.
