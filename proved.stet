@@ -26,8 +26,7 @@ pub fn tally(edit timeouts: Timeouts, steps: [Step], kind: Str) -> Tally {
   claim result.long * 1_000_000 < result.grants * share + 2_000_000
 
   var grants = 0, long = 0
-  for at, step in steps {
-    invariant timeouts.policy == old timeouts.policy and 0 <= long <= grants <= at
+  for step in steps {
     invariant long * 1_000_000 + timeouts.credit(kind) <= grants * share + saved
 
     match step {

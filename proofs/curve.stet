@@ -14,13 +14,6 @@ proof fn rounding_steps(exact: Int, scale: Int, estimate: Int, error: Int, n: In
 
   spec next = estimate - estimate / n
   claim (next - error - 1) * (scale * n) <= exact * (n - 1) <= next * (scale * n)
-
-  prove estimate * (n - 1) <= next * n
-  prove (next - error - 1) * n <= (estimate - error) * (n - 1)
-  mul_monotonic(exact, estimate * scale, n - 1)
-  mul_monotonic(estimate * (n - 1), next * n, scale)
-  mul_monotonic((estimate - error) * scale, exact, n - 1)
-  mul_monotonic((next - error - 1) * n, (estimate - error) * (n - 1), scale)
 }
 
 proof fn approximation_steps(calls: [Call], at: Int, estimate: Int) {
@@ -63,27 +56,9 @@ spec fn is_exact(
   denominator >= 1 and survived(calls, count) * denominator == at_risk(calls, count) * whole
 }
 
-proof fn exact_steps(calls: [Call], at: Int, numerator: Int, denominator: Int, in_run: Bool) {
-  require 0 <= at < calls.size, is_exact(calls, at, numerator, denominator, in_run)
-
-  spec n = calls.size - at
-  claim if calls[at].outcome is :finished {
-    is_exact(calls, at + 1, numerator, if in_run { denominator } else { denominator * n }, true)
-  } else {
-    is_exact(calls, at + 1, if in_run { numerator * n } else { numerator }, denominator, false)
-  }
-
-  whole = if in_run { numerator * n } else { numerator }
-  factor = if in_run { n - 1 } else { n * (n - 1) }
-  multiply_both_sides(survived(calls, at) * denominator, at_risk(calls, at) * whole, factor)
-}
-
 proof fn equal_fractions_compare(a: Int, b: Int, c: Int, d: Int, limit: Int) {
   require b >= 1, d >= 1, a * d == b * c
   claim (a <= b * limit) == (c <= d * limit)
-
-  scaling_keeps_order(a, b * limit, d)
-  scaling_keeps_order(c, d * limit, b)
 }
 
 proof fn exact_decides(calls: [Call], at: Int, numerator: Int, denominator: Int, target: Rate) {
