@@ -26,7 +26,7 @@ fn main() {
   }
 
   learned = timeouts.recommend("search")
-  Console.print("{learned.timeout}, {learned.status}")  // About 21ms.
+  Console.print("{learned.timeout}, {learned.status}")  // About 20ms, on_target.
 }
 ```
 
@@ -76,5 +76,5 @@ The curve is an estimate. It assumes that a call which was cut off would have go
 
 ## What's only tested
 - The proofs define the curve one call at a time. That this equals the textbook's formula for tied times is tested against a plain model and a published curve, as are the points that `curve` returns.
-- How long a trial is, and how far the timeout rises when the curve doesn't reach the target.
+- How long a trial is, and exactly which timeout goes with `:not_reached` and `:too_few_calls`.
 - That trials do come and reach every place in a repeating pattern of calls, and that the timeout settles near the true quantile and follows a service that changes.
