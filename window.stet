@@ -1,6 +1,6 @@
 // The latest calls of one kind, kept in the order that the curve reads them.
 
-import ./calls { Call }
+import ./calls { Call, is_in_order }
 
 pub type Window {
   pub readonly arrivals: Deque<Call> = Deque(),  // Oldest first.
@@ -39,14 +39,4 @@ fn remove_in_order(edit sorted: List<Call>, call: Call) {
   claim is_in_order(sorted) and is_permutation([call] + sorted, old sorted)
 
   sorted.remove(sorted.partition_point(other => other.sorts_before(call)))
-}
-
-// Calls go from shortest to longest, and at equal times from finished to timed out to canceled.
-pub spec fn is_in_order(calls: [Call]) -> Bool {
-  every j, later in calls {
-    every i in 0..j {
-      calls[i].elapsed < later.elapsed
-        or (calls[i].elapsed == later.elapsed and Int(calls[i].outcome) <= Int(later.outcome))
-    }
-  }
 }
