@@ -1,6 +1,6 @@
 // Learns the timeout for one kind of operation.
 
-import ./calls { Call }
+import ./calls { Call, is_in_order }
 import ./curve { is_first_to_reach, million, time_to_reach }
 import ./policy { Policy }
 import ./trials { TrialBudget }
@@ -36,6 +36,7 @@ pub type Learner {
   claim @policy.problem() is none
   claim @policy.min <= @recommendation.timeout <= @policy.max
   claim is_honest(@recommendation, @window.sorted, @policy)
+  claim if @window.arrivals.size == 0 { @recommendation == first_recommendation(@policy) }
 
 pub fn Learner.new(policy: Policy) -> Learner {
   proved require policy.problem() is none
@@ -47,6 +48,9 @@ pub fn Learner.new(policy: Policy) -> Learner {
 }
 
 pub fn first_recommendation(policy: Policy) -> Recommendation {
+  claim result.status is :too_few_calls
+  claim result.timeout == if policy.initial is some(initial) { initial } else { policy.max }
+
   Recommendation { timeout: policy.initial else policy.max, status: :too_few_calls }
 }
 
@@ -55,6 +59,9 @@ pub fn Learner.grant(edit self) -> Grant {
   claim @recommendation.timeout <= result.timeout <= @policy.max
   claim result.is_trial == (result.timeout > @recommendation.timeout)
   claim result.status == @recommendation.status
+  claim if result.is_trial {
+    is_trial_length(result.timeout, @recommendation.timeout, @policy)
+  }
 
   // A trial is paid for out of the share, and the share is only left unused at max.
   spec earned = old @trials.credit + old @policy.trial_share.units
@@ -75,6 +82,7 @@ pub fn Learner.report(edit self, call: Call) {
   spec all = old @window.arrivals.items() + [call]
   claim @window.arrivals.items() == if all.size > @policy.window { all[1..] } else { all }
   claim @policy == old @policy and @trials == old @trials
+  claim follows(@recommendation, old @recommendation.timeout, @window.arrivals.items(), @policy)
 
   // The timeout only shrinks to one that meets the target.
   claim @recommendation.timeout >= old @recommendation.timeout
@@ -86,8 +94,9 @@ pub fn Learner.report(edit self, call: Call) {
 
 fn recommend(calls: [Call], policy: Policy, previous: Duration) -> Recommendation {
   proved require policy.problem() is none and policy.min <= previous <= policy.max
+  proved require is_in_order(calls)
   claim policy.min <= result.timeout <= policy.max
-  claim is_honest(result, calls, policy)
+  claim is_honest(result, calls, policy) and follows(result, previous, calls, policy)
   claim result.timeout >= previous or result.status is :on_target
 
   if calls.count(call => call.outcome is not :canceled) < policy.min_calls {
@@ -126,4 +135,27 @@ pub spec fn is_honest(recommendation: Recommendation, calls: [Call], policy: Pol
         and timeout == max(call.elapsed, policy.min)
     }
   }
+}
+
+// Whether a recommendation has the timeout that follows from the previous one, for the two statuses
+// with which the curve gives no time. The calls may be in any order.
+pub spec fn follows(
+  next: Recommendation,
+  previous: Duration,
+  calls: [Call],
+  policy: Policy,
+) -> Bool {
+  timeout = next.timeout
+  match next.status {
+    :too_few_calls => timeout == previous
+    :not_reached => timeout >= previous
+      and every call in calls { timeout >= min(call.elapsed, policy.max) }
+      and (timeout == previous or any call in calls { timeout == min(call.elapsed, policy.max) })
+    :on_target | :above_max(_) => true
+  }
+}
+
+// Whether a trial is `trial_factor` times the recommended timeout, or `max` if that's shorter.
+pub spec fn is_trial_length(trial: Duration, recommended: Duration, policy: Policy) -> Bool {
+  trial.micros() == min(recommended.micros() * policy.trial_factor, policy.max.micros())
 }

@@ -54,6 +54,7 @@ pub fn Timeouts.grant(edit self, kind: Str) -> Grant {
   claim result.status == (old self).recommend(kind).status
   claim if result.is_trial {
     result.timeout > (old self).recommend(kind).timeout
+      and learner.is_trial_length(result.timeout, (old self).recommend(kind).timeout, @policy)
   } else {
     result.timeout == (old self).recommend(kind).timeout
   }
@@ -76,9 +77,17 @@ pub fn Timeouts.report(edit self, kind: Str, outcome: Outcome, elapsed: Duration
     @history(kind) == if all.size > @policy.window { all[1..] } else { all }
   }
 
-  claim @recommend(kind).timeout >= (old self).recommend(kind).timeout
-    or @recommend(kind).status is :on_target
+  spec previous = (old self).recommend(kind).timeout
+  claim if succeeds {
+    learner.follows(@recommend(kind), previous, @history(kind), @policy)
+  }
+
   claim changes_only(kind, old self, self)
+
+  // The timeout only shrinks to one that meets the target, and only rises as far as a call has run.
+  claim @recommend(kind).timeout >= previous or @recommend(kind).status is :on_target
+  claim @recommend(kind).timeout <= previous
+    or any call in @history(kind) { @recommend(kind).timeout <= call.elapsed }
 
   if elapsed < 0s { fail NegativeElapsed { elapsed } }
   @learners.get_or_insert_by(kind, () => Learner.new(@policy)).report(Call { outcome, elapsed })
@@ -89,6 +98,7 @@ pub fn Timeouts.report(edit self, kind: Str, outcome: Outcome, elapsed: Duration
 pub fn Timeouts.recommend(self, kind: Str) -> Recommendation {
   claim @policy.min <= result.timeout <= @policy.max
   claim learner.is_honest(result, @sorted(kind), @policy)
+  claim if @history(kind).size == 0 { result.timeout == (@policy.initial else @policy.max) }
 
   @learners.get(kind)?.recommendation else first_recommendation(@policy)
 }
