@@ -44,6 +44,10 @@ pub PolicyError is Shown {
 
 // Returns what's wrong with a policy, or none if it can be used.
 pub fn Policy.problem(self) -> PolicyError? {
+  // The other modules' claims call this, so a check that's lost or added would change them too.
+  claim (result is none) == every setting: PolicyError { @allows(setting) }
+  claim if result is some(setting) { not @allows(setting) }
+
   // No multiple of a timeout of zero is any longer, so trials could never see beyond it.
   if @min <= 0s { return :min }
   if @max < @min { return :max }
@@ -53,4 +57,16 @@ pub fn Policy.problem(self) -> PolicyError? {
   if @min_calls < 1 { return :min_calls }
   if @window < @min_calls { return :window }
   none
+}
+
+spec fn Policy.allows(self, setting: PolicyError) -> Bool {
+  match setting {
+    :min => @min > 0s
+    :max => @max >= @min
+    :target => @target.units > 0
+    :initial => if @initial is some(initial) { @min <= initial <= @max } else { true }
+    :trial_factor => @trial_factor >= 2
+    :min_calls => @min_calls >= 1
+    :window => @window >= @min_calls
+  }
 }
