@@ -5,7 +5,13 @@ import ./timeouts { Outcome, Policy, Timeouts }
 pub type Step = grant(Text) | report(Text, Outcome, Duration) | forget(Text)
 
 // How many timeouts were granted for one kind, and how many were longer than the recommended one.
-pub data Tally { grants: Size = 0, long: Size = 0 }
+pub data Tally {
+  grants: Size,
+  long: Size,
+
+  // Whether the kind was forgotten, or got a grant while its timeout was `max`.
+  was_interrupted: Bool,
+}
 
 // Long trials never exceed their share, whatever is granted, reported or forgotten.
 pub fn tally_from_start(policy: Policy, steps: [Step], kind: Str) -> Tally {
@@ -25,9 +31,13 @@ pub fn tally(edit timeouts: Timeouts, steps: [Step], kind: Str) -> Tally {
   claim result.long * 1_000_000 <= result.grants * share + saved
   claim result.long * 1_000_000 < result.grants * share + 2_000_000
 
-  var grants = 0, long = 0
+  // And they do come. Unless it was interrupted, a stretch is fewer than two short of its share.
+  claim result.was_interrupted or result.long * 1_000_000 > result.grants * share - 2_000_000
+
+  var grants = 0, long = 0, was_interrupted = false
   for step in steps {
     invariant long * 1_000_000 + timeouts.credit(kind) <= grants * share + saved
+    invariant was_interrupted or long * 1_000_000 + timeouts.credit(kind) == grants * share + saved
 
     match step {
       :grant(name) => {
@@ -36,11 +46,15 @@ pub fn tally(edit timeouts: Timeouts, steps: [Step], kind: Str) -> Tally {
         if name != kind { continue }
         grants += 1
         if granted > recommended { long += 1 }
+        if recommended == timeouts.policy.max { was_interrupted = true }
       }
       :report(name, outcome, elapsed) => timeouts.report(name, outcome, elapsed) catch _ {}
-      :forget(name) => timeouts.forget(name)
+      :forget(name) => {
+        timeouts.forget(name)
+        if name == kind { was_interrupted = true }
+      }
     }
   }
 
-  Tally { grants, long }
+  Tally { grants, long, was_interrupted }
 }

@@ -63,6 +63,13 @@ pub fn Timeouts.grant(edit self, kind: Str) -> Grant {
   claim @history(kind) == (old self).history(kind)
   claim changes_only(kind, old self, self)
 
+  // Each grant earns its share of a trial, and only loses it at max.
+  spec earned = (old self).credit(kind) + old @policy.trial_share.units
+  claim @credit(kind) + (if result.is_trial { 1_000_000 } else { 0 }) <= earned
+  claim if @recommend(kind).timeout < @policy.max {
+    @credit(kind) + (if result.is_trial { 1_000_000 } else { 0 }) == earned
+  }
+
   @learners.get_or_insert_by(kind, () => Learner.new(@policy)).grant()
 }
 
@@ -82,6 +89,7 @@ pub fn Timeouts.report(edit self, kind: Str, outcome: Outcome, elapsed: Duration
     learner.follows(@recommend(kind), previous, @history(kind), @policy)
   }
 
+  claim @credit(kind) == (old self).credit(kind)
   claim changes_only(kind, old self, self)
 
   // The timeout only shrinks to one that meets the target, and only rises as far as a call has run.

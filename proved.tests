@@ -1,0 +1,18 @@
+// The laws are about what `tally` counts, so they'd say nothing if it miscounted.
+
+const policy = Policy { min: 10ms, max: 1s, initial: 50ms, trial_share: 0.25, min_calls: 1 }
+
+fn grants_of(kind: Str, count: Size) -> List<Step> { List.filled(count, Step.grant(kind)) }
+
+test "a tally counts one kind's grants and trials" {
+  steps = grants_of("read", 20) + grants_of("write", 9) + [:forget("write")] + grants_of("read", 23)
+  expect tally_from_start(policy, steps, "read")
+    == Tally { grants: 43, long: 10, was_interrupted: false }
+}
+
+test "forgetting a kind, or reaching max, interrupts its trials" {
+  step = each(Step.forget("read"), :report("read", :finished, 1s))
+  steps = grants_of("read", 3) + [step] + grants_of("read", 3)
+  expect tally_from_start(policy, steps, "read")
+    == Tally { grants: 6, long: 0, was_interrupted: true }
+}
