@@ -6,10 +6,10 @@
 //
 // Every function here takes calls in the order of `Call.sorts_before`.
 
-part proofs/curve
+part proofs/curve, proofs/points
 
 import big { Integer }
-import ./calls { Call }
+import ./calls { Call, is_in_order }
 
 // A share of calls, from 0 to 1. It's exact, so that 99 calls in 100 meet a target of 0.99.
 pub type Rate = Decimal(6) where 0 <= it <= 1
@@ -91,9 +91,25 @@ pub data Point {
 
 // Returns the whole curve, with a point for each different time.
 pub fn points(calls: [Call]) -> List<Point> {
+  proved require is_in_order(calls)
+  claim counts_every_call(result, calls)
+
   var curve = List<Point>(), unfinished = 1.0, first_tie = 0
   for at, call in calls {
+    invariant 0 <= first_tie <= at and (at < calls.size or first_tie == at)
+    invariant first_tie == 0
+      or first_tie == calls.size
+      or calls[first_tie - 1].elapsed < calls[first_tie].elapsed
+    invariant first_tie == at or calls[first_tie].elapsed == calls[at].elapsed
+    invariant every point in curve { counts_calls_at(point, calls) }
+    invariant every point in curve { first_tie > 0 and point.time <= calls[first_tie - 1].elapsed }
+    invariant every i in 1..curve.size { curve[i - 1].time < curve[i].time }
+    invariant every i in 0..first_tie {
+      any point in curve { point.time == calls[i].elapsed }
+    }
+
     if calls.get(at + 1)?.elapsed == call.elapsed { continue }
+    proof ties_are_counted(calls, first_tie, at + 1, call.elapsed.micros())
     ties = calls[first_tie..at + 1]
     waiting = calls.size - first_tie
     finished = ties.count(tie => tie.outcome is :finished)
@@ -150,4 +166,33 @@ pub spec fn is_first_to_reach(calls: [Call], target: Rate, time: Duration?) -> B
       and reaches_at(calls, at, target)
       and every earlier in 0..at { not reaches_at(calls, earlier, target) }
   }
+}
+
+// These count the calls at a time, in microseconds, and take the calls in any order.
+pub spec fn waiting_at(calls: [Call], time: Int) -> Int {
+  calls.count(call => call.elapsed.micros() >= time)
+}
+
+pub spec fn finished_at(calls: [Call], time: Int) -> Int {
+  calls.count(call => call.elapsed.micros() == time and call.outcome is :finished)
+}
+
+pub spec fn cut_off_at(calls: [Call], time: Int) -> Int {
+  calls.count(call => call.elapsed.micros() == time and call.outcome is :timed_out | :canceled)
+}
+
+// Whether a curve has one point for each time at which a call ended, in order, with its counts.
+pub spec fn counts_every_call(curve: [Point], calls: [Call]) -> Bool {
+  every i in 1..curve.size { curve[i - 1].time < curve[i].time }
+    and every call in calls {
+      any point in curve { point.time == call.elapsed }
+    }
+    and every point in curve { counts_calls_at(point, calls) }
+}
+
+spec fn counts_calls_at(point: Point, calls: [Call]) -> Bool {
+  point.at_risk == waiting_at(calls, point.time.micros())
+    and point.finished == finished_at(calls, point.time.micros())
+    and point.cut_off == cut_off_at(calls, point.time.micros())
+    and point.finished + point.cut_off >= 1
 }

@@ -114,6 +114,8 @@ pub fn Timeouts.recommend(self, kind: Str) -> Recommendation {
 // Returns a kind's Kaplan-Meier curve, from its shortest call to its longest. It says nothing about
 // the time beyond its last point.
 pub fn Timeouts.curve(self, kind: Str) -> List<Point> {
+  claim curve.counts_every_call(result, @history(kind))
+
   found = @learners.get(kind) else return []
   curve.points(found.window.sorted)
 }
