@@ -93,6 +93,8 @@ pub data Point {
 pub fn points(calls: [Call]) -> List<Point> {
   proved require is_in_order(calls)
   claim counts_every_call(result, calls)
+  claim follows_the_formula(result)
+  claim only_rises_at_finishes(result)
 
   var curve = List<Point>(), unfinished = 1.0, first_tie = 0
   for at, call in calls {
@@ -108,11 +110,18 @@ pub fn points(calls: [Call]) -> List<Point> {
       any point in curve { point.time == calls[i].elapsed }
     }
 
+    invariant 0.0 <= unfinished <= 1.0
+    invariant identical(unfinished, unfinished_after(curve))
+    invariant completed_before(curve, curve.size) == 1.0 - unfinished
+    invariant follows_the_formula(curve)
+    invariant only_rises_at_finishes(curve)
+
     if calls.get(at + 1)?.elapsed == call.elapsed { continue }
     proof ties_are_counted(calls, first_tie, at + 1, call.elapsed.micros())
     ties = calls[first_tie..at + 1]
     waiting = calls.size - first_tie
     finished = ties.count(tie => tie.outcome is :finished)
+    proof factor_never_raises(unfinished, waiting, finished)
     unfinished *= F64(waiting - finished) / F64(waiting)
     curve.push(Point {
       time: call.elapsed,
@@ -195,4 +204,29 @@ spec fn counts_calls_at(point: Point, calls: [Call]) -> Bool {
     and point.finished == finished_at(calls, point.time.micros())
     and point.cut_off == cut_off_at(calls, point.time.micros())
     and point.finished + point.cut_off >= 1
+}
+
+// Whether each point's `completed` is the Kaplan-Meier product of the counts so far, in floats.
+pub spec fn follows_the_formula(curve: [Point]) -> Bool {
+  every i, point in curve { point.completed == 1.0 - unfinished_after(curve[..i + 1]) }
+}
+
+spec fn unfinished_after(curve: [Point]) -> F64 {
+  last = curve.last() else return 1.0
+  if not (0 <= last.finished <= last.at_risk) { return 1.0 }
+  unfinished_after(curve[..curve.size - 1])
+    * (F64(last.at_risk - last.finished) / F64(last.at_risk))
+}
+
+// Whether the share completed goes from 0 toward 1, never falls, and stays level where calls were
+// only cut off. Rounding is no excuse for any of these.
+pub spec fn only_rises_at_finishes(curve: [Point]) -> Bool {
+  every i, point in curve {
+    0.0 <= completed_before(curve, i) <= point.completed <= 1.0
+      and (point.finished > 0 or point.completed == completed_before(curve, i))
+  }
+}
+
+spec fn completed_before(curve: [Point], at: Int) -> F64 {
+  if 0 < at <= curve.size { curve[at - 1].completed } else { 0.0 }
 }

@@ -115,6 +115,8 @@ pub fn Timeouts.recommend(self, kind: Str) -> Recommendation {
 // the time beyond its last point.
 pub fn Timeouts.curve(self, kind: Str) -> List<Point> {
   claim curve.counts_every_call(result, @history(kind))
+  claim curve.follows_the_formula(result)
+  claim curve.only_rises_at_finishes(result)
 
   found = @learners.get(kind) else return []
   curve.points(found.window.sorted)

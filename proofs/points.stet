@@ -30,3 +30,17 @@ proof fn ties_are_counted(calls: [Call], start: Int, end: Int, time: Int) {
   prove finished_at(ties, time) == finished
   prove cut_off_at(ties, time) == ties.size - finished
 }
+
+proof fn factor_never_raises(unfinished: F64, waiting: Size, finished: Size) {
+  require 0.0 <= unfinished <= 1.0, waiting >= 1, finished <= waiting
+
+  spec factor = F64(waiting - finished) / F64(waiting)
+  claim 0.0 <= unfinished * factor <= unfinished
+  claim 1.0 - unfinished <= 1.0 - unfinished * factor
+  claim if finished == 0 { unfinished * factor == unfinished }
+
+  prove 0.0 <= F64(waiting - finished) <= F64(waiting)
+  prove 1.0 <= F64(waiting) <= 1e18
+  prove 0.0 <= factor <= 1.0
+  prove if finished == 0 { factor == 1.0 }
+}
