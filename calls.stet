@@ -4,7 +4,7 @@
 // time, or never.
 pub type Outcome = finished | timed_out | canceled
 
-pub data Call { outcome: Outcome, elapsed: Duration }
+pub data Call { outcome: Outcome, elapsed: Duration } where elapsed >= 0s
 
 // The curve reads calls from shortest to longest. At equal times the finished ones come first,
 // because a call that was cut off at that time was still waiting when they finished.

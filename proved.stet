@@ -1,6 +1,36 @@
-// Laws about several calls. This file is only here for its proofs, and users can't import it.
+// Laws about the whole package. This file is only here for its proofs, and users can't import it.
 
+import ./calls { is_in_order }
+import ./curve { is_first_to_reach }
+import ./textbook
 import ./timeouts { Outcome, Policy, Timeouts }
+
+// A recommendation is the one that the textbook's curve gives for the calls that were reported.
+// It holds for every `time`, so it says both that a timeout is enough and that no shorter one is.
+pub proof fn follows_the_textbook(timeouts: Timeouts, kind: Str, time: Duration) {
+  spec policy = timeouts.policy
+  spec calls = timeouts.history(kind)
+  spec answer = timeouts.recommend(kind)
+  spec is_met = textbook.meets(calls, time.micros(), policy.target)
+  claim (answer.status is :too_few_calls)
+    == (calls.count(call => call.outcome is :finished | :timed_out) < policy.min_calls)
+  claim if answer.status is :not_reached { not is_met }
+  claim if answer.status is :above_max(needed) {
+    is_met == (time >= needed) and needed > policy.max and answer.timeout == policy.max
+  }
+
+  claim if answer.status is :on_target and time >= policy.min { is_met == (time >= answer.timeout) }
+
+  sorted = timeouts.sorted(kind)
+  prove is_permutation(sorted, calls) and is_in_order(sorted)
+  prove every needed: Duration? {
+    if is_first_to_reach(sorted, policy.target, needed) {
+      is_met == (needed is some(first) and first <= time)
+    }
+  } by {
+    textbook.agrees(calls, sorted, policy.target, needed, time.micros())
+  }
+}
 
 pub type Step = grant(Text) | report(Text, Outcome, Duration) | forget(Text)
 

@@ -133,12 +133,12 @@ pub fn Timeouts.forget(edit self, kind: Str) {
 // The claims are written in terms of these definitions, which are never compiled.
 
 // The calls in a kind's window, oldest first.
-spec fn Timeouts.history(self, kind: Str) -> [Call] {
+internal spec fn Timeouts.history(self, kind: Str) -> [Call] {
   if @learners.get(kind) is some(found) { found.window.arrivals.items() } else { [] }
 }
 
 // The same calls, as the curve reads them.
-spec fn Timeouts.sorted(self, kind: Str) -> [Call] {
+internal spec fn Timeouts.sorted(self, kind: Str) -> [Call] {
   if @learners.get(kind) is some(found) { found.window.sorted } else { [] }
 }
 
