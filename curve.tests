@@ -81,15 +81,15 @@ test "the points of a published curve" {
 
 test "the points agree with the textbook's formula" (samples: List<(Outcome, Millis)>) {
   calls = calls_of(samples)
-  curve = points(in_order(calls))
-  expect curve.map(point => point.time) == Set.of(calls.map(call => call.elapsed)).keys().sorted()
-  for point in curve {
-    ties = calls.filter(call => call.elapsed == point.time)
-    expect point.at_risk == calls.count(call => call.elapsed >= point.time)
-    expect point.finished == ties.count(call => call.outcome is :finished)
-    expect point.cut_off == ties.count(call => call.outcome is :timed_out | :canceled)
-    (numerator, denominator) = model.survival(calls, point.time)
-    expect numerator.divide_to_float(denominator) is some(exact)
-      and (1.0 - exact - point.completed).abs() < 1e-12
-  }
+  model.expect_curve(points(in_order(calls)), calls)
+}
+
+test "rounding stays small over a thousand different times" {
+  calls = List.filled_by(1000, i => Call {
+    outcome: if i % 7 == 3 { :timed_out } else { :finished },
+    elapsed: i * 1ms,
+  })
+
+  curve = points(calls)
+  for at in [99, 499, 998] { model.expect_point(curve[at], calls) }
 }

@@ -3,7 +3,7 @@
 
 import big { Integer }
 import ./calls { Call, Outcome }
-import ./curve { Rate }
+import ./curve { Point, Rate }
 
 // With few times, generated calls often tie.
 pub type Millis = Int where 0 <= it <= 12
@@ -36,5 +36,20 @@ pub fn meets(calls: [Call], time: Duration, target: Rate) -> Bool {
 }
 
 pub fn quantile(calls: [Call], target: Rate) -> Duration? {
-  calls.map(call => call.elapsed).filter(time => meets(calls, time, target)).min()
+  Set.of(calls.map(call => call.elapsed)).keys().filter(time => meets(calls, time, target)).min()
+}
+
+pub fn expect_curve(curve: [Point], calls: [Call]) {
+  expect curve.map(point => point.time) == Set.of(calls.map(call => call.elapsed)).keys().sorted()
+  for point in curve { expect_point(point, calls) }
+}
+
+pub fn expect_point(point: Point, calls: [Call]) {
+  ties = calls.filter(call => call.elapsed == point.time)
+  expect point.at_risk == calls.count(call => call.elapsed >= point.time)
+  expect point.finished == ties.count(call => call.outcome is :finished)
+  expect point.cut_off == ties.count(call => call.outcome is :timed_out | :canceled)
+  (numerator, denominator) = survival(calls, point.time)
+  expect numerator.divide_to_float(denominator) is some(exact)
+    and (1.0 - exact - point.completed).abs() < 1e-12
 }

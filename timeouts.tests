@@ -1,3 +1,4 @@
+import random { Rng }
 import ./model { Millis, Percent, rate_of }
 
 const eager = Policy { min: 10ms, max: 1s, target: 0.9, trial_share: 0.5, min_calls: 1 }
@@ -35,12 +36,18 @@ type Kind = search | upload
 type Step = ask(Kind) | tell(Kind, Outcome, Millis) | drop(Kind)
 
 // All that has happened to one kind.
-data Plain { calls: List<Call> = [], timeout: Duration = 6ms, grants: Int = 0, trials: Int = 0 }
+data Plain { answer: Recommendation, calls: List<Call> = [], grants: Int = 0, trials: Int = 0 }
 
-fn Plain.recommend(self, policy: Policy) -> Recommendation {
-  latest = @calls.last_items(policy.window)
+fn Plain.new(policy: Policy) -> Plain {
+  Plain {
+    answer: Recommendation { timeout: policy.initial else policy.max, status: :too_few_calls },
+  }
+}
+
+fn plain_answer(calls: [Call], policy: Policy, previous: Duration) -> Recommendation {
+  latest = calls.last_items(policy.window)
   if latest.size - latest.count(call => call.outcome is :canceled) < policy.min_calls {
-    return Recommendation { timeout: @timeout, status: :too_few_calls }
+    return Recommendation { timeout: previous, status: :too_few_calls }
   }
 
   match model.quantile(latest, policy.target) {
@@ -50,10 +57,47 @@ fn Plain.recommend(self, policy: Policy) -> Recommendation {
     }
     some(time) => Recommendation { timeout: max(time, policy.min), status: :on_target }
     none => {
-      var timeout = @timeout
+      var timeout = previous
       for call in latest { timeout = max(timeout, min(call.elapsed, policy.max)) }
       Recommendation { timeout, status: :not_reached }
     }
+  }
+}
+
+// Takes the steps in both the package and the model, and compares them.
+fn compare(policy: Policy, steps: [Step]) {
+  var timeouts = Timeouts.new(policy), plain = [Plain.new(policy), Plain.new(policy)]
+  for step in steps {
+    match step {
+      :ask(kind) => {
+        edit past = plain[Int(kind)]
+        grant = timeouts.grant(kind.name)
+        past.grants += 1
+        if grant.is_trial { past.trials += 1 }
+        expect past.trials * 1_000_000 <= past.grants * policy.trial_share.units
+        factor = if grant.is_trial { policy.trial_factor } else { 1 }
+        expect grant.timeout == min(past.answer.timeout * factor, policy.max)
+        expect grant.status == past.answer.status
+      }
+      :tell(kind, outcome, millis) => {
+        edit past = plain[Int(kind)]
+        timeouts.report(kind.name, outcome, millis * 1ms)
+        past.calls.push(Call { outcome, elapsed: millis * 1ms })
+        past.answer = plain_answer(past.calls, policy, past.answer.timeout)
+      }
+      :drop(kind) => {
+        timeouts.forget(kind.name)
+        plain[Int(kind)] = Plain.new(policy)
+      }
+    }
+
+    for kind in Kind.all {
+      expect timeouts.recommend(kind.name) == plain[Int(kind)].answer
+    }
+  }
+
+  for kind in Kind.all {
+    model.expect_curve(timeouts.curve(kind.name), plain[Int(kind)].calls.last_items(policy.window))
   }
 }
 
@@ -68,33 +112,88 @@ test "it agrees with a plain model" (steps: List<Step>, target: Percent, share: 
     min_calls: 2,
   }
 
-  var timeouts = Timeouts.new(policy), plain = [Plain {}, Plain {}]
-  for step in steps {
-    match step {
-      :ask(kind) => {
-        edit past = plain[Int(kind)]
-        grant = timeouts.grant(kind.name)
-        past.grants += 1
-        if grant.is_trial { past.trials += 1 }
-        expect past.trials * 100 <= past.grants * share
-        expect grant.timeout == min(past.timeout * if grant.is_trial { 2 } else { 1 }, 10ms)
+  compare(policy, steps)
+}
+
+fn random_policy(edit rng: Rng, window: Int) -> Policy {
+  shortest = 1 + rng.below(4)
+  longest = shortest + rng.below(10)
+  Policy {
+    min: shortest * 1ms,
+    max: longest * 1ms,
+    initial: if rng.chance(0.2) {
+      none
+    } else {
+      (shortest + rng.below(longest - shortest + 1)) * 1ms
+    },
+    target: rate_of(1 + rng.below(100)),
+    trial_share: Rate.units(rng.below(1_000_001)),
+    trial_factor: 2 + rng.below(3),
+    window,
+    min_calls: 1 + rng.below(window),
+  }
+}
+
+// Generated lists of steps are too short to fill a large window. These come in spells, each with
+// its own mix of outcomes, so that the status changes as the window turns over.
+fn random_steps(edit rng: Rng, spell_size: Int) -> List<Step> {
+  var steps = List<Step>()
+  for _ in 0..5 {
+    (slowest, finishes, cancels) = (rng.below(13), rng.float(), rng.float())
+    if rng.chance(0.1) { steps.push(:drop(:search)) }
+    for _ in 0..spell_size {
+      kind: Kind = if rng.chance(0.8) { :search } else { :upload }
+      cutoff: Outcome = if rng.chance(cancels) { :canceled } else { :timed_out }
+      outcome: Outcome = if rng.chance(finishes) { :finished } else { cutoff }
+      steps.push(:ask(kind))
+      steps.push(:tell(kind, outcome, rng.below(slowest + 1)))
+    }
+  }
+
+  steps
+}
+
+type WindowSize = Int where 1 <= it <= 24
+
+test "it agrees with the model under any policy, as the window turns over" (
+  window: WindowSize,
+  seed: Int,
+) {
+  var rng = random.new(seed)
+  policy = random_policy(edit rng, window)
+  compare(policy, random_steps(edit rng, window))
+}
+
+test "it agrees with the model at the default window" {
+  policy = Policy { min: 2ms, max: 30ms }
+  var timeouts = Timeouts.new(policy), calls = List<Call>(), rng = random.new(each(1..=2))
+  var statuses = List<Status>()
+  for (slowest, cutoff, cancels) in [(20, 20, 0.2), (40, 25, 0.1), (40, 40, 0.0), (9, 9, 0.95)] {
+    for _ in 0..1200 {
+      needed = rng.below(slowest + 1)
+      call = if rng.chance(cancels) {
+        Call { outcome: :canceled, elapsed: needed / 2 * 1ms }
+      } else if needed > cutoff {
+        Call { outcome: :timed_out, elapsed: cutoff * 1ms }
+      } else {
+        Call { outcome: :finished, elapsed: needed * 1ms }
       }
-      :tell(kind, outcome, millis) => {
-        edit past = plain[Int(kind)]
-        timeouts.report(kind.name, outcome, millis * 1ms)
-        past.calls.push(Call { outcome, elapsed: millis * 1ms })
-        past.timeout = past.recommend(policy).timeout
-      }
-      :drop(kind) => {
-        timeouts.forget(kind.name)
-        plain[Int(kind)] = Plain {}
+
+      previous = timeouts.recommend("search").timeout
+      timeouts.report("search", call.outcome, call.elapsed)
+      calls.push(call)
+
+      // The model is slow, so it only looks now and then, and as the window first overflows.
+      if calls.size % 199 == 0 or (calls.size - policy.window).abs() <= 1 {
+        expect timeouts.recommend("search") == plain_answer(calls, policy, previous)
+        model.expect_curve(timeouts.curve("search"), calls.last_items(policy.window))
       }
     }
 
-    for kind in Kind.all {
-      expect timeouts.recommend(kind.name) == plain[Int(kind)].recommend(policy)
-    }
+    statuses.push(timeouts.recommend("search").status)
   }
+
+  expect statuses == [:on_target, :not_reached, :above_max(40ms), :too_few_calls]
 }
 
 test "a kind's curve shows how far it got" {
