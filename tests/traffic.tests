@@ -1,0 +1,180 @@
+// The package under traffic as real callers make it. Calls overlap, so a slow one is reported after
+// faster ones that began later, and each reported time is a little over the true one.
+
+import random { Rng }
+import tasks
+import timeouts { Outcome, Policy, Recommendation, Timeouts }
+
+const policy = Policy { min: 1ms, max: 60s, target: 0.9, window: 200, min_calls: 20 }
+
+data Ending { at: Duration, outcome: Outcome, elapsed: Duration }
+
+// Starts a call every `gap`, and reports each one when it ends.
+type Traffic {
+  timeouts: Timeouts,
+  gap: Duration,
+  now: Duration = 0s,
+  in_flight: List<Ending> = [],  // The next to end is last.
+
+  grants: Int = 0,
+  trials: Int = 0,
+  finished: Int = 0,
+  overtakes: Int = 0,  // Calls that end before one that began earlier.
+}
+
+fn Traffic.wait(edit self, time: Duration) {
+  @now += time
+  while @in_flight.last() is some(ending) and ending.at <= @now {
+    @timeouts.report("op", ending.outcome, ending.elapsed)
+    _ = @in_flight.pop()
+  }
+}
+
+// Makes a call that needs this long. Its caller gives up at `patience`, and notices its end `late`.
+fn Traffic.call(edit self, needed: Duration, late: Duration, patience: Duration = forever) {
+  timeout = @timeouts.grant("op").timeout
+  @grants += 1
+  if timeout > @recommended().timeout { @trials += 1 }
+  expect @timeouts.policy.min <= timeout <= @timeouts.policy.max
+  expect @trials * 1_000_000 <= @grants * @timeouts.policy.trial_share.units
+
+  ran = min(needed, min(timeout, patience))
+  outcome: Outcome = if ran == needed {
+    :finished
+  } else if ran == timeout {
+    :timed_out
+  } else {
+    :canceled
+  }
+
+  if outcome is :finished { @finished += 1 }
+
+  ending = Ending { at: @now + ran + late, outcome, elapsed: ran + late }
+  place = @in_flight.partition_point(other => other.at > ending.at)
+  if place > 0 { @overtakes += 1 }
+  @in_flight.insert(place, ending)
+  @wait(@gap)
+}
+
+fn Traffic.recommended(self) -> Recommendation { @timeouts.recommend("op") }
+
+fn up_to(edit rng: Rng, longest: Duration) -> Duration { rng.below(longest.micros()) * 1us }
+
+// Returns the mean timeout over calls that need anything up to `longest`, all equally likely.
+fn Traffic.mean_timeout(
+  edit self,
+  edit rng: Rng,
+  count: Size,
+  longest: Duration,
+  cancels: F64 = 0.0,
+) -> Duration {
+  require count > 0
+
+  var total = 0s
+  for _ in 0..count {
+    patience = if rng.chance(cancels) { up_to(edit rng, longest) } else { forever }
+    @call(up_to(edit rng, longest), up_to(edit rng, 2ms), patience)
+    total += @recommended().timeout
+  }
+
+  total / count
+}
+
+test "it settles near the true quantile, even with more calls in flight than the window holds" {
+  cancels = each(0.0, 0.4)
+  var traffic = Traffic { timeouts: Timeouts.new(policy), gap: each(5ms, 100us) }
+  var rng = random.new(each(1..=3))
+  _ = traffic.mean_timeout(edit rng, 4000, 100ms, cancels)
+  for _ in 0..3 {
+    expect 85ms <= traffic.mean_timeout(edit rng, 2000, 100ms, cancels) <= 100ms
+  }
+
+  expect traffic.overtakes > traffic.grants / 2
+}
+
+test "about the target share of calls do finish" {
+  var traffic = Traffic { timeouts: Timeouts.new(policy), gap: 5ms }, rng = random.new(each(1..=3))
+  _ = traffic.mean_timeout(edit rng, 5000, 100ms)
+  expect 4450 <= traffic.finished <= 4650
+}
+
+test "it follows a service that slows down tenfold and then recovers" {
+  var traffic = Traffic { timeouts: Timeouts.new(policy), gap: 5ms }, rng = random.new(each(1..=3))
+  for longest in [100ms, 1s, 100ms] {
+    _ = traffic.mean_timeout(edit rng, 2000, longest)
+    expect longest * 85 / 100 <= traffic.mean_timeout(edit rng, 1000, longest) <= longest
+  }
+}
+
+test "calls that hung, and are reported after the service recovers, only delay the recovery" {
+  var traffic = Traffic { timeouts: Timeouts.new(Policy { ..policy, initial: 50ms }), gap: 500ms }
+  for _ in 0..1000 { traffic.call(24h, 1ms) }
+  expect traffic.recommended() == Recommendation { timeout: 60s, status: :not_reached }
+
+  // The hung calls keep being reported for a minute, which is 120 calls, and each is over max.
+  for _ in 0..120 + policy.window {
+    traffic.call(30ms, 1ms)
+    expect traffic.recommended() == Recommendation { timeout: 60s, status: :not_reached }
+      or traffic.recommended() == Recommendation { timeout: 31ms, status: :on_target }
+  }
+
+  expect traffic.recommended() == Recommendation { timeout: 31ms, status: :on_target }
+}
+
+test "without trials, late reports raise the timeout by their lateness and no more" {
+  untried = Policy { ..policy, initial: 50ms, trial_share: 0, min_calls: 1 }
+  var traffic = Traffic { timeouts: Timeouts.new(untried), gap: 1m }
+  for count in 1..=500 {
+    traffic.call(24h, 1ms)
+    expect traffic.recommended()
+      == Recommendation { timeout: 50ms + count * 1ms, status: :not_reached }
+  }
+}
+
+test "late reports don't raise a timeout that meets the target" {
+  var traffic = Traffic { timeouts: Timeouts.new(policy), gap: 5ms }
+  for turn in 1..=3000 {
+    traffic.call(if turn % 25 == 0 { 24h } else { 30ms }, 1ms)
+    if turn >= 50 {
+      expect traffic.recommended() == Recommendation { timeout: 31ms, status: :on_target }
+    }
+  }
+}
+
+test "a burst's fastest calls lower the timeout, until its slow ones are reported" {
+  var traffic = Traffic { timeouts: Timeouts.new(policy), gap: 0s }
+  for millis in reverse 1..101 { traffic.call(millis * 1ms, 0s) }
+  traffic.wait(20ms)
+  expect traffic.recommended() == Recommendation { timeout: 18ms, status: :on_target }
+  traffic.wait(80ms)
+  expect traffic.recommended() == Recommendation { timeout: 90ms, status: :on_target }
+}
+
+shared port Learned = Timeouts { grant, report, recommend, curve }
+
+test "tasks that time their own calls never have a cutoff counted as a finish" {
+  // Without the room that `min` gives, a 3ms call would tie with a learned timeout of 3ms.
+  roomy = Policy { ..policy, min: 500ms, initial: 1s, trial_share: 0.25 }
+  simulate(only: [], () => {
+    with Learned = Timeouts.new(roomy) {
+      were_finished = tasks.map_index(40, max_tasks: 8, turn => {
+        grant = Learned.grant("op")
+        start = Clock.monotonic()
+        ended = tasks.within(grant.timeout, () => {
+          _ = tasks.sleep(if turn % 4 == 0 { 24h } else { 3ms })
+        })
+
+        outcome: Outcome = if ended is :whole(_) { :finished } else { :timed_out }
+        Learned.report("op", outcome, Clock.monotonic() - start)
+        outcome is :finished
+      })
+
+      curve = Learned.curve("op")
+      finished = were_finished.count(was_finished => was_finished)
+      expect curve.sum(point => point.finished) == finished
+      expect curve.sum(point => point.cut_off) == 40 - finished
+      expect finished == 30
+      expect Learned.recommend("op").status is :not_reached
+    }
+  })
+}
