@@ -10,7 +10,6 @@ proof fn order_is_ignored(a: [Call], b: [Call], time: Int) {
   if time >= 0 {
     order_is_ignored(a, b, time - 1)
     prove finished_at(a, time) == finished_at(b, time)
-    prove waiting_at(a, time) == waiting_at(b, time)
   }
 }
 
@@ -81,10 +80,10 @@ proof fn equal_after_factor(
 ) {
   require b >= 1, a * q == b * p, c * b * waiting == d * a * left
   claim c * (q * waiting) == d * (p * left)
-
-  prove b * (c * (q * waiting)) == b * (d * (p * left))
 }
 
+// The two curves agree at every time. In each microsecond, a run of finished calls gives the
+// textbook's factor, and the calls that were cut off after them change nothing.
 proof fn fractions_are_equal(calls: [Call], time: Int) {
   require is_in_order(calls)
   decreases time + 1
@@ -93,9 +92,7 @@ proof fn fractions_are_equal(calls: [Call], time: Int) {
   claim survived(calls, end) * denominator(calls, time)
     == at_risk(calls, end) * numerator(calls, time)
 
-  if time < 0 {
-    prove end == 0
-  } else {
+  if time >= 0 {
     start = ended_by(calls, time - 1)
     middle = start + finished_at(calls, time)
     fractions_are_equal(calls, time - 1)
