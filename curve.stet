@@ -98,18 +98,8 @@ pub fn points(calls: [Call]) -> List<Point> {
 
   var curve = List<Point>(), unfinished = 1.0, first_tie = 0
   for at, call in calls {
-    invariant 0 <= first_tie <= at and (at < calls.size or first_tie == at)
-    invariant first_tie == 0
-      or first_tie == calls.size
-      or calls[first_tie - 1].elapsed < calls[first_tie].elapsed
-    invariant first_tie == at or calls[first_tie].elapsed == calls[at].elapsed
-    invariant every point in curve { counts_calls_at(point, calls) }
-    invariant every point in curve { first_tie > 0 and point.time <= calls[first_tie - 1].elapsed }
-    invariant every i in 1..curve.size { curve[i - 1].time < curve[i].time }
-    invariant every i in 0..first_tie {
-      any point in curve { point.time == calls[i].elapsed }
-    }
-
+    invariant starts_ties(calls, first_tie, at)
+    invariant counts_so_far(curve, calls, first_tie)
     invariant 0.0 <= unfinished <= 1.0
     invariant identical(unfinished, unfinished_after(curve))
     invariant completed_before(curve, curve.size) == 1.0 - unfinished

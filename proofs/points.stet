@@ -2,6 +2,25 @@
 
 part of curve
 
+// The calls that tie with the one at `at` begin at `start`.
+spec fn starts_ties(calls: [Call], start: Int, at: Int) -> Bool {
+  if not (0 <= start <= at <= calls.size) { return false }
+  if at == calls.size { return start == at }
+  calls[start].elapsed == calls[at].elapsed
+    and (start == 0 or calls[start - 1].elapsed < calls[start].elapsed)
+}
+
+// The curve has the points of just the first `count` calls.
+spec fn counts_so_far(curve: [Point], calls: [Call], count: Int) -> Bool {
+  0 <= count <= calls.size
+    and every point in curve { counts_calls_at(point, calls) }
+    and every point in curve { count > 0 and point.time <= calls[count - 1].elapsed }
+    and every i in 1..curve.size { curve[i - 1].time < curve[i].time }
+    and every i in 0..count {
+      any point in curve { point.time == calls[i].elapsed }
+    }
+}
+
 // The calls from `start` up to `end` are all those that ended at this time.
 spec fn are_ties(calls: [Call], start: Int, end: Int, time: Int) -> Bool {
   0 <= start <= end <= calls.size
