@@ -58,6 +58,7 @@ pub fn tally_from_start(policy: Policy, steps: [Step], kind: Str) -> Tally {
 pub fn tally(edit timeouts: Timeouts, steps: [Step], kind: Str) -> Tally {
   spec share = old timeouts.policy.trial_share.units
   spec saved = (old timeouts).credit(kind)
+  claim result.grants == steps.count(step => step is :grant(name) and name == kind)
   claim result.long * 1_000_000 <= result.grants * share + saved
   claim result.long * 1_000_000 < result.grants * share + 2_000_000
 
@@ -65,7 +66,8 @@ pub fn tally(edit timeouts: Timeouts, steps: [Step], kind: Str) -> Tally {
   claim result.was_interrupted or result.long * 1_000_000 > result.grants * share - 2_000_000
 
   var grants = 0, long = 0, was_interrupted = false
-  for step in steps {
+  for at, step in steps {
+    invariant grants == steps[..at].count(done => done is :grant(name) and name == kind)
     invariant long * 1_000_000 + timeouts.credit(kind) <= grants * share + saved
     invariant was_interrupted or long * 1_000_000 + timeouts.credit(kind) == grants * share + saved
 
