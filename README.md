@@ -53,6 +53,10 @@ The package reads no clock and runs no calls itself. If a call ends in an error,
 
 The timeout sits right at the target, so a healthy operation is `:not_reached` some of the time, until a trial sees further. To raise an alarm, look at how far short the last point of `curve(kind)` falls.
 
+A timed-out call is usually measured a little over its timeout. While the status is `:not_reached`, that becomes the longest wait, so the timeout creeps up even without trials. To prevent that, report `min(elapsed, grant.timeout)` for a call that timed out.
+
+A call only counts once it's reported. In a burst, the fast calls are reported first, so the timeout can dip, and read `:on_target`, until the slow ones end. A `min_calls` well above the number of calls in flight softens that.
+
 ## Policy
 | Setting | Default | Meaning |
 |-|-|-|
@@ -67,14 +71,25 @@ The timeout sits right at the target, so a healthy operation is `:not_reached` s
 The curve is an estimate. It assumes that a call which was cut off would have gone on like the others that ran that long, and it can't resolve a target finer than its window, so 0.999 needs a window of several thousand. A report takes time in proportion to the window: we measured about 7 µs at 1,000 calls, and 0.7 ms at 100,000.
 
 ## What's proved
-- A call that timed out or was canceled is never counted as finishing. The time at which the target is reached is exactly the Kaplan-Meier curve's, with no rounding, and is always the time of a call that finished.
-- The status is the one that the table above gives for the kind's latest calls. So when the curve doesn't reach the target, the answer is `:not_reached` or `:too_few_calls`, and when it's `:on_target`, the timeout is the shortest in your bounds that meets the target.
-- Every timeout is within your bounds, even a trial's.
+Each of these holds for any policy that's accepted, and any calls, reported in any order. A kind's "latest calls" are the last `window` that were reported.
+
+- A call that timed out or was canceled is never counted as finishing, either in a recommendation or in the points that `curve` returns.
+- The status and the timeout are exactly those in the table above, by the textbook's Kaplan-Meier formula, with ties and with no rounding. So when the curve doesn't reach the target, the answer is `:not_reached` or `:too_few_calls`, and when it's `:on_target`, the timeout is the shortest in your bounds that meets the target. A new or forgotten kind starts at `initial`.
+- A report only shrinks the timeout to one that's `:on_target`, and never raises it beyond the longest of the kind's latest calls.
+- `curve` has one point for each time at which one of the latest calls ended, in order, with the exact counts. `completed` is the Kaplan-Meier product of those counts, worked out in floats. It stays from 0 to 1, never falls, and is exactly level where no call finished.
+- Every timeout is within your bounds, even a trial's. A trial gets exactly `trial_factor` times the recommended timeout, up to `max`, and any other grant gets the recommended one.
 - From the start, the grants that are longer than the recommended timeout never exceed `trial_share` of a kind's grants. Any later stretch has fewer than two beyond its share.
-- A report only shrinks the timeout to one that's `:on_target`.
+- Trials do come. While a kind's timeout is below `max` and it isn't forgotten, any stretch is fewer than two short of its share.
 - Nothing done to one kind changes another, and a refused report changes nothing.
+- A policy is refused only if it breaks a rule that a `PolicyError` names, and is always refused if it does.
+
+The proofs are about the calls as they're reported. They can't tell whether you report every call, or time it correctly, or whether the curve predicts your next calls. They assume the claims of Stet's own libraries.
 
 ## What's only tested
-- The proofs define the curve one call at a time. That this equals the textbook's formula for tied times is tested against a plain model and a published curve, as are the points that `curve` returns.
-- How long a trial is, and exactly which timeout goes with `:not_reached` and `:too_few_calls`.
-- That trials do come and reach every place in a repeating pattern of calls, and that the timeout settles near the true quantile and follows a service that changes.
+- That a point's `completed` is close to the exact fraction: within 1e-12, for up to 1,000 calls.
+- That the timeout settles near the true quantile and follows a service that changes. This is tested with calls that are reported at once, and with calls that overlap, are reported out of order and run up to 2 ms over.
+- That trials reach every place in a repeating pattern of calls.
+- That tasks can share one `Timeouts` through a port.
+- The wording of errors, that `Timeouts.new` passes on the right one, and the demo.
+
+The whole package is also compared with a plain model, under random policies with windows from 1 to 24, and at the default window of 1,000. The curve is compared with a published one.
