@@ -55,7 +55,7 @@ The timeout sits right at the target, so a healthy operation is `:not_reached` s
 
 A timed-out call is usually measured a little over its timeout. While the status is `:not_reached`, that becomes the longest wait, so the timeout creeps up even without trials. To prevent that, report `min(elapsed, grant.timeout)` for a call that timed out.
 
-A call only counts once it's reported. In a burst, the fast calls are reported first, so the timeout can dip, and read `:on_target`, until the slow ones end. A `min_calls` well above the number of calls in flight softens that.
+A call only counts once it's reported. In a burst, the fast calls are reported first, so the timeout can dip, and read `:on_target`, until the slow ones end. It dips less if `window` and `min_calls` are well above the number of calls in flight.
 
 ## Policy
 | Setting | Default | Meaning |
