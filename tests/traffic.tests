@@ -121,13 +121,13 @@ test "calls that hung, and are reported after the service recovers, only delay t
   expect traffic.recommended() == Recommendation { timeout: 31ms, status: :on_target }
 }
 
-test "without trials, late reports raise the timeout by their lateness and no more" {
+test "without trials, calls that are reported late don't raise the timeout" {
+  late = each(1ms, 1h)
   untried = Policy { ..policy, initial: 50ms, trial_share: 0, min_calls: 1 }
-  var traffic = Traffic { timeouts: Timeouts.new(untried), gap: 1m }
-  for count in 1..=500 {
-    traffic.call(24h, 1ms)
-    expect traffic.recommended()
-      == Recommendation { timeout: 50ms + count * 1ms, status: :not_reached }
+  var traffic = Traffic { timeouts: Timeouts.new(untried), gap: 2h }
+  for _ in 0..500 {
+    traffic.call(24h, late)
+    expect traffic.recommended() == Recommendation { timeout: 50ms, status: :not_reached }
   }
 }
 
