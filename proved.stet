@@ -90,3 +90,39 @@ pub fn tally(edit timeouts: Timeouts, steps: [Step], kind: Str) -> Tally {
 
   Tally { grants, long, was_interrupted }
 }
+
+// How far one kind's timeout rose, and how far its calls had shown or tried. Each is 0s if there
+// was no such thing.
+pub data Reach { highest_rise: Duration, longest_trial: Duration, longest_finish: Duration }
+
+// Only trials look beyond the cutoff. The laws above would let every call wait longer, so long as
+// the recommended timeout rose too. But it only rises as far as a trial went or a call finished.
+pub fn reach_from_start(policy: Policy, steps: [Step], kind: Str) -> Reach {
+  claim fails == (policy.problem() is not none)
+  claim if succeeds {
+    result.highest_rise <= max(result.longest_trial, result.longest_finish)
+  }
+
+  var timeouts = Timeouts.new(policy)
+  var highest_rise = 0s, longest_trial = 0s, longest_finish = 0s
+  for step in steps {
+    invariant highest_rise <= max(longest_trial, longest_finish)
+
+    before = timeouts.recommend(kind).timeout
+    match step {
+      :grant(name) => {
+        granted = timeouts.grant(name).timeout
+        if name == kind and granted > before { longest_trial = max(longest_trial, granted) }
+      }
+      :report(name, outcome, elapsed) => {
+        timeouts.report(name, outcome, elapsed) catch _ { continue }
+        if name == kind and outcome is :finished { longest_finish = max(longest_finish, elapsed) }
+        after = timeouts.recommend(kind).timeout
+        if after > before { highest_rise = max(highest_rise, after) }
+      }
+      :forget(name) => timeouts.forget(name)
+    }
+  }
+
+  Reach { highest_rise, longest_trial, longest_finish }
+}

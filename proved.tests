@@ -1,4 +1,5 @@
-// The laws are about what `tally` counts, so they'd say nothing if it miscounted.
+// The laws are about what `tally` and `reach_from_start` measure, so they'd say nothing if those
+// measured wrongly.
 
 const policy = Policy { min: 10ms, max: 1s, initial: 50ms, trial_share: 0.25, min_calls: 1 }
 
@@ -15,4 +16,15 @@ test "forgetting a kind, or reaching max, interrupts its trials" {
   steps = grants_of("read", 3) + [step] + grants_of("read", 3)
   expect tally_from_start(policy, steps, "read")
     == Tally { grants: 6, long: 0, was_interrupted: true }
+}
+
+test "a reach has one kind's highest rise, longest trial and longest finish" {
+  steps = grants_of("read", 4) + [
+    :report("read", :finished, 70ms),
+    :report("read", :timed_out, 90ms),
+    :report("write", :finished, 800ms),
+  ]
+
+  expect reach_from_start(policy, steps, "read")
+    == Reach { highest_rise: 90ms, longest_trial: 100ms, longest_finish: 70ms }
 }
