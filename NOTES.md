@@ -6,10 +6,6 @@
   the calls show only that the target needs at least that. Jumping to the upper bound would give
   every call a long trial, whatever share was allowed. So an operation that hangs more often than
   the target allows climbs to the upper bound, trial by trial, and stays there until it recovers.
-- **Should a late report raise the timeout?** A timed-out call is usually reported a little over its
-  timeout, and we take that as the longest wait. So short of the target, each such call can raise
-  the timeout by its lateness, even if `trial_share` is 0: 500 calls that are each 1 ms late take
-  50 ms to 550 ms. To stop that, `report` would have to be told the timeout that the call had.
 - **Should calls in flight count?** The spec only has calls that ended. In a burst the fast ones
   are reported first, so the timeout dips until the slow ones are: 100 calls of 1 to 100 ms that
   start together give 18 ms on the way to 90 ms. Counting them would need a clock, and an id for
@@ -28,11 +24,13 @@
 6. My timeout never shrinks unless the curve shows that the shorter one meets the target.
 7. Calls of one kind never change another kind's timeout.
 8. A report never raises my timeout beyond the longest that a recent call has run.
+9. Only trials look beyond the cutoff. My timeout only rises as far as a trial went or a call
+   finished.
 
 ## Other rules that a user would notice
 - Trials come at uneven intervals, and the same calls always get the same ones.
 - A trial's `status` is that of the recommended timeout, and not of the longer one.
-- A reported time is taken as it is, even if it's above `max` or no timeout was granted for it.
+- The curve takes a reported time as it is, even if it's above `max` or no timeout was granted for it.
 - A call that's cut off at the same time as another finishes counts as the longer of the two.
 - The timeout has no headroom. If every call takes exactly 3 ms, it's 3 ms, unless `min` is longer.
 - Canceled calls take places in the window, so a flood of them brings back `:too_few_calls`.

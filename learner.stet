@@ -15,7 +15,8 @@ pub type Status =
   | above_max(Duration)
 
   // The curve never reaches the target, because too many calls were cut off. The timeout is the
-  // previous one or the longest wait in the window, whichever is longer, up to `max`.
+  // previous one or the longest wait in the window, whichever is longer, up to `max`. A wait that
+  // was cut off counts for no more than the latest trial.
   | not_reached
 
   // The window has fewer than `min_calls` that finished or timed out, so the timeout hasn't moved.
@@ -32,6 +33,7 @@ pub type Learner {
   pub readonly window: Window,
   pub readonly recommendation: Recommendation,
   pub readonly trials: TrialBudget,
+  pub readonly latest_trial: Duration = 0s,  // Its length, or 0s before the first.
 }
   claim @policy.problem() is none
   claim @policy.min <= @recommendation.timeout <= @policy.max
@@ -41,7 +43,7 @@ pub type Learner {
 pub fn Learner.new(policy: Policy) -> Learner {
   proved require policy.problem() is none
   claim result.policy == policy and result.window.arrivals.size == 0 and result.trials.credit == 0
-  claim result.recommendation == first_recommendation(policy)
+  claim result.recommendation == first_recommendation(policy) and result.latest_trial == 0s
 
   recommendation = first_recommendation(policy)
   Learner { policy, window: Window.new(), recommendation, trials: TrialBudget.new() }
@@ -55,7 +57,8 @@ pub fn first_recommendation(policy: Policy) -> Recommendation {
 }
 
 pub fn Learner.grant(edit self) -> Grant {
-  claim identical(self, Learner { ..old self, trials: @trials })
+  claim identical(self, Learner { ..old self, trials: @trials, latest_trial: @latest_trial })
+  claim @latest_trial == if result.is_trial { result.timeout } else { old @latest_trial }
   claim @recommendation.timeout <= result.timeout <= @policy.max
   claim result.is_trial == (result.timeout > @recommendation.timeout)
   claim result.status == @recommendation.status
@@ -75,28 +78,34 @@ pub fn Learner.grant(edit self) -> Grant {
   // A trial that falls due at max is dropped. Saving it would bring a burst of trials later.
   is_trial = @trials.next_is_trial(@policy.trial_share) and timeout < @policy.max
   if not is_trial { return Grant { timeout, is_trial, status } }
-  Grant { timeout: min(timeout * @policy.trial_factor, @policy.max), is_trial, status }
+  @latest_trial = min(timeout * @policy.trial_factor, @policy.max)
+  Grant { timeout: @latest_trial, is_trial, status }
 }
 
 pub fn Learner.report(edit self, call: Call) {
   spec all = old @window.arrivals.items() + [call]
   claim @window.arrivals.items() == if all.size > @policy.window { all[1..] } else { all }
-  claim @policy == old @policy and @trials == old @trials
-  claim follows(@recommendation, old @recommendation.timeout, @window.arrivals.items(), @policy)
+  claim @policy == old @policy and @trials == old @trials and @latest_trial == old @latest_trial
+  spec previous = old @recommendation.timeout
+  claim follows(@recommendation, previous, @latest_trial, @window.arrivals.items(), @policy)
 
   // The timeout only shrinks to one that meets the target.
-  claim @recommendation.timeout >= old @recommendation.timeout
-    or @recommendation.status is :on_target
+  claim @recommendation.timeout >= previous or @recommendation.status is :on_target
 
   @window.add(call, @policy.window)
-  @recommendation = recommend(@window.sorted, @policy, @recommendation.timeout)
+  @recommendation = recommend(@window.sorted, @policy, @recommendation.timeout, @latest_trial)
 }
 
-fn recommend(calls: [Call], policy: Policy, previous: Duration) -> Recommendation {
+fn recommend(
+  calls: [Call],
+  policy: Policy,
+  previous: Duration,
+  latest_trial: Duration,
+) -> Recommendation {
   proved require policy.problem() is none and policy.min <= previous <= policy.max
   proved require is_in_order(calls)
   claim policy.min <= result.timeout <= policy.max
-  claim is_honest(result, calls, policy) and follows(result, previous, calls, policy)
+  claim is_honest(result, calls, policy) and follows(result, previous, latest_trial, calls, policy)
   claim result.timeout >= previous or result.status is :on_target
 
   if calls.count(call => call.outcome is not :canceled) < policy.min_calls {
@@ -106,7 +115,7 @@ fn recommend(calls: [Call], policy: Policy, previous: Duration) -> Recommendatio
   needed = time_to_reach(calls, policy.target) else {
     // The target needs at least the longest wait. That's no reason to come down to it, since
     // callers that cancel early say nothing about how long is enough.
-    longest = calls[calls.size - 1].elapsed
+    longest = longest_wait(calls, latest_trial)
     return Recommendation { timeout: longest.clamp(previous, policy.max), status: :not_reached }
   }
 
@@ -115,6 +124,19 @@ fn recommend(calls: [Call], policy: Policy, previous: Duration) -> Recommendatio
   }
 
   Recommendation { timeout: max(needed, policy.min), status: :on_target }
+}
+
+// A call that's cut off is measured a little over its timeout. If that could raise the timeout,
+// every call would wait longer than the last, whatever share of trials was allowed. So such a wait
+// counts for no more than the latest trial.
+fn longest_wait(calls: [Call], latest_trial: Duration) -> Duration {
+  proved require calls.size > 0 and is_in_order(calls)
+  claim every call in calls { result >= wait_of(call, latest_trial) }
+  claim any call in calls { result == wait_of(call, latest_trial) }
+
+  tried = min(calls[calls.size - 1].elapsed, latest_trial)
+  slowest = calls.find_last_where(call => call.outcome is :finished) else return tried
+  max(tried, calls[slowest].elapsed)
 }
 
 // Whether a recommendation has the status that these calls give it, and the timeout that goes with
@@ -142,6 +164,7 @@ pub spec fn is_honest(recommendation: Recommendation, calls: [Call], policy: Pol
 pub spec fn follows(
   next: Recommendation,
   previous: Duration,
+  latest_trial: Duration,
   calls: [Call],
   policy: Policy,
 ) -> Bool {
@@ -149,10 +172,16 @@ pub spec fn follows(
   match next.status {
     :too_few_calls => timeout == previous
     :not_reached => timeout >= previous
-      and every call in calls { timeout >= min(call.elapsed, policy.max) }
-      and (timeout == previous or any call in calls { timeout == min(call.elapsed, policy.max) })
+      and every call in calls { timeout >= min(wait_of(call, latest_trial), policy.max) }
+      and (timeout == previous
+        or any call in calls { timeout == min(wait_of(call, latest_trial), policy.max) })
     :on_target | :above_max(_) => true
   }
+}
+
+// The time that a call counts for, when the curve doesn't reach the target.
+spec fn wait_of(call: Call, latest_trial: Duration) -> Duration {
+  if call.outcome is :finished { call.elapsed } else { min(call.elapsed, latest_trial) }
 }
 
 // Whether a trial is `trial_factor` times the recommended timeout, or `max` if that's shorter.

@@ -32,11 +32,23 @@ test "calls that were cut off aren't dropped, or taken to have finished" {
 }
 
 test "short of the target, the timeout rises to the longest wait, up to max" {
-  var learner = Learner.new(small)
+  var learner = Learner.new(Policy { ..small, trial_share: 1 })
+  expect learner.grant().timeout == 1s
   learner.report_many(10, :timed_out, 700ms)
   expect learner.recommendation == Recommendation { timeout: 700ms, status: :not_reached }
   learner.report_many(1, :timed_out, 1h)
   expect learner.recommendation == Recommendation { timeout: 1s, status: :not_reached }
+}
+
+test "short of the target, only a call that finished takes the timeout beyond the latest trial" {
+  var learner = Learner.new(Policy { ..small, initial: 100ms, trial_share: 1 })
+  learner.report_many(10, :timed_out, 700ms)
+  expect learner.recommendation == Recommendation { timeout: 100ms, status: :not_reached }
+  expect learner.grant().timeout == 200ms
+  learner.report_many(1, each(Outcome.timed_out, :canceled), 700ms)
+  expect learner.recommendation == Recommendation { timeout: 200ms, status: :not_reached }
+  learner.report_many(1, :finished, 300ms)
+  expect learner.recommendation == Recommendation { timeout: 300ms, status: :not_reached }
 }
 
 test "a target outside the bounds gets the nearer bound" {
@@ -50,7 +62,7 @@ test "a target outside the bounds gets the nearer bound" {
 }
 
 test "an outage is forgotten as it leaves the window" {
-  var learner = Learner.new(small)
+  var learner = Learner.new(Policy { ..small, initial: 1s })
   learner.report_many(20, :timed_out, 1s)
   learner.report_many(17, :finished, 40ms)
   expect learner.recommendation == Recommendation { timeout: 1s, status: :not_reached }

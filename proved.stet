@@ -107,6 +107,10 @@ pub fn reach_from_start(policy: Policy, steps: [Step], kind: Str) -> Reach {
   var highest_rise = 0s, longest_trial = 0s, longest_finish = 0s
   for step in steps {
     invariant highest_rise <= max(longest_trial, longest_finish)
+    invariant timeouts.latest_trial(kind) <= longest_trial
+    invariant every call in timeouts.history(kind) {
+      call.outcome is not :finished or call.elapsed <= longest_finish
+    }
 
     before = timeouts.recommend(kind).timeout
     match step {

@@ -61,6 +61,8 @@ pub fn Timeouts.grant(edit self, kind: Str) -> Grant {
 
   claim @recommend(kind) == (old self).recommend(kind)
   claim @history(kind) == (old self).history(kind)
+  claim @latest_trial(kind)
+    == if result.is_trial { result.timeout } else { (old self).latest_trial(kind) }
   claim changes_only(kind, old self, self)
 
   // Each grant earns its share of a trial, and only loses it at max.
@@ -86,16 +88,23 @@ pub fn Timeouts.report(edit self, kind: Str, outcome: Outcome, elapsed: Duration
 
   spec previous = (old self).recommend(kind).timeout
   claim if succeeds {
-    learner.follows(@recommend(kind), previous, @history(kind), @policy)
+    learner.follows(@recommend(kind), previous, @latest_trial(kind), @history(kind), @policy)
   }
 
   claim @credit(kind) == (old self).credit(kind)
+  claim @latest_trial(kind) == (old self).latest_trial(kind)
   claim changes_only(kind, old self, self)
 
   // The timeout only shrinks to one that meets the target, and only rises as far as a call has run.
   claim @recommend(kind).timeout >= previous or @recommend(kind).status is :on_target
   claim @recommend(kind).timeout <= previous
     or any call in @history(kind) { @recommend(kind).timeout <= call.elapsed }
+
+  // It only rises beyond the latest trial to let a call finish.
+  claim @recommend(kind).timeout <= max(previous, @latest_trial(kind))
+    or any call in @history(kind) {
+      call.outcome is :finished and @recommend(kind).timeout <= call.elapsed
+    }
 
   if elapsed < 0s { fail NegativeElapsed { elapsed } }
   @learners.get_or_insert_by(kind, () => Learner.new(@policy)).report(Call { outcome, elapsed })
@@ -145,6 +154,11 @@ internal spec fn Timeouts.sorted(self, kind: Str) -> [Call] {
 // The millionths of a trial that a kind has earned and not spent.
 internal spec fn Timeouts.credit(self, kind: Str) -> Int {
   if @learners.get(kind) is some(found) { found.trials.credit } else { 0 }
+}
+
+// The length of a kind's latest trial, or 0s if it has had none.
+internal spec fn Timeouts.latest_trial(self, kind: Str) -> Duration {
+  if @learners.get(kind) is some(found) { found.latest_trial } else { 0s }
 }
 
 spec fn changes_only(kind: Str, before: Timeouts, after: Timeouts) -> Bool {

@@ -36,7 +36,13 @@ type Kind = search | upload
 type Step = ask(Kind) | tell(Kind, Outcome, Millis) | drop(Kind)
 
 // All that has happened to one kind.
-data Plain { answer: Recommendation, calls: List<Call> = [], grants: Int = 0, trials: Int = 0 }
+data Plain {
+  answer: Recommendation,
+  calls: List<Call> = [],
+  grants: Int = 0,
+  trials: Int = 0,
+  latest_trial: Duration = 0s,
+}
 
 fn Plain.new(policy: Policy) -> Plain {
   Plain {
@@ -44,7 +50,12 @@ fn Plain.new(policy: Policy) -> Plain {
   }
 }
 
-fn plain_answer(calls: [Call], policy: Policy, previous: Duration) -> Recommendation {
+fn plain_answer(
+  calls: [Call],
+  policy: Policy,
+  previous: Duration,
+  latest_trial: Duration,
+) -> Recommendation {
   latest = calls.last_items(policy.window)
   if latest.size - latest.count(call => call.outcome is :canceled) < policy.min_calls {
     return Recommendation { timeout: previous, status: :too_few_calls }
@@ -58,7 +69,11 @@ fn plain_answer(calls: [Call], policy: Policy, previous: Duration) -> Recommenda
     some(time) => Recommendation { timeout: max(time, policy.min), status: :on_target }
     none => {
       var timeout = previous
-      for call in latest { timeout = max(timeout, min(call.elapsed, policy.max)) }
+      for call in latest {
+        limit = if call.outcome is :finished { policy.max } else { latest_trial }
+        timeout = max(timeout, min(call.elapsed, limit))
+      }
+
       Recommendation { timeout, status: :not_reached }
     }
   }
@@ -73,7 +88,11 @@ fn compare(policy: Policy, steps: [Step]) {
         edit past = plain[Int(kind)]
         grant = timeouts.grant(kind.name)
         past.grants += 1
-        if grant.is_trial { past.trials += 1 }
+        if grant.is_trial {
+          past.trials += 1
+          past.latest_trial = grant.timeout
+        }
+
         expect past.trials * 1_000_000 <= past.grants * policy.trial_share.units
         factor = if grant.is_trial { policy.trial_factor } else { 1 }
         expect grant.timeout == min(past.answer.timeout * factor, policy.max)
@@ -83,7 +102,7 @@ fn compare(policy: Policy, steps: [Step]) {
         edit past = plain[Int(kind)]
         timeouts.report(kind.name, outcome, millis * 1ms)
         past.calls.push(Call { outcome, elapsed: millis * 1ms })
-        past.answer = plain_answer(past.calls, policy, past.answer.timeout)
+        past.answer = plain_answer(past.calls, policy, past.answer.timeout, past.latest_trial)
       }
       :drop(kind) => {
         timeouts.forget(kind.name)
@@ -185,7 +204,7 @@ test "it agrees with the model at the default window" {
 
       // The model is slow, so it only looks now and then, and as the window first overflows.
       if calls.size % 199 == 0 or (calls.size - policy.window).abs() <= 1 {
-        expect timeouts.recommend("search") == plain_answer(calls, policy, previous)
+        expect timeouts.recommend("search") == plain_answer(calls, policy, previous, 0s)
         model.expect_curve(timeouts.curve("search"), calls.last_items(policy.window))
       }
     }
