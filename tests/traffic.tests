@@ -178,3 +178,17 @@ test "tasks that time their own calls never have a cutoff counted as a finish" {
     }
   })
 }
+
+test "a call that always takes the same time isn't cut off by the timeout that it taught" {
+  var timeouts = Timeouts.new(Policy { ..policy, initial: each(1s, 20ms, 10ms) })
+  for turn in 0..1000 {
+    grant = timeouts.grant("op")
+    start = Clock.monotonic()
+    ended = tasks.within(grant.timeout, () => { _ = tasks.sleep(20ms) })
+    outcome: Outcome = if ended is :whole(_) { :finished } else { :timed_out }
+    timeouts.report("op", outcome, Clock.monotonic() - start)
+    if turn >= 100 { expect outcome is :finished }
+  }
+
+  expect timeouts.recommend("op").status is :on_target
+}
