@@ -32,6 +32,18 @@ pub proof fn follows_the_textbook(timeouts: Timeouts, kind: Str, time: Duration)
   }
 }
 
+// A deadline cuts off a call that ties with it. So for a timeout to be on target, the target share
+// of calls has to finish strictly before it.
+pub proof fn on_target_beats_the_deadline(timeouts: Timeouts, kind: Str) {
+  spec answer = timeouts.recommend(kind)
+  spec just_before = answer.timeout - 1us
+  claim if answer.status is :on_target {
+    textbook.meets(timeouts.history(kind), just_before.micros(), timeouts.policy.target)
+  }
+
+  follows_the_textbook(timeouts, kind, just_before)
+}
+
 pub type Step = grant(Text) | report(Text, Outcome, Duration) | forget(Text)
 
 // How many timeouts were granted for one kind, and how many were longer than the recommended one.

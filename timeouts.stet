@@ -106,6 +106,13 @@ pub fn Timeouts.report(edit self, kind: Str, outcome: Outcome, elapsed: Duration
       call.outcome is :finished and @recommend(kind).timeout <= call.elapsed
     }
 
+  // Short of the target, only `max` can cut off a call like one that's been seen to finish.
+  claim if succeeds and @recommend(kind).status is :not_reached {
+    @recommend(kind).timeout == @policy.max or every call in @history(kind) {
+      call.outcome is not :finished or call.elapsed < @recommend(kind).timeout
+    }
+  }
+
   if elapsed < 0s { fail NegativeElapsed { elapsed } }
   @learners.get_or_insert_by(kind, () => Learner.new(@policy)).report(Call { outcome, elapsed })
 }
