@@ -20,17 +20,17 @@
 2. When the curve doesn't reach the target, the answer says so.
 3. Every timeout stays within my bounds, even a trial's.
 4. Long trials never exceed their allowed share.
-5. When the curve does reach the target, I get the shortest timeout in my bounds that meets it.
+5. When the curve does reach the target, I get the shortest timeout in my bounds that meets it,
+   given that a call which ties with its deadline is cut off.
 6. My timeout never shrinks unless the curve shows that the shorter one meets the target.
 7. Calls of one kind never change another kind's timeout.
-8. A report never raises my timeout beyond the longest that a recent call has run.
-9. Only trials look beyond the cutoff. My timeout only rises as far as a trial went or a call
-   finished.
+8. A report never raises my timeout more than 1 µs beyond the longest that a recent call has run.
+9. Only trials look beyond the cutoff. My timeout only rises as far as a trial went, or just
+   past a call that finished.
 
 ## Other rules that a user would notice
 - Trials come at uneven intervals, and the same calls always get the same ones.
 - A trial's `status` is that of the recommended timeout, and not of the longer one.
 - The curve takes a reported time as it is, even if it's above `max` or no timeout was granted for it.
 - A call that's cut off at the same time as another finishes counts as the longer of the two.
-- The timeout has no headroom. If every call takes exactly 3 ms, it's 3 ms, unless `min` is longer.
 - Canceled calls take places in the window, so a flood of them brings back `:too_few_calls`.

@@ -46,10 +46,12 @@ The package reads no clock and runs no calls itself. If a call ends in an error,
 
 | Status | What it means | The recommended timeout |
 |-|-|-|
-| `:on_target` | The curve reaches the target within `max`. | That time, or `min` if that's longer |
-| `:above_max(needed)` | It reaches the target only at `needed`. | `max` |
-| `:not_reached` | It never does, because too many calls were cut off. | The previous one or the longest wait seen, whichever is longer, up to `max`. A wait that was cut off counts for no more than the kind's latest trial. |
+| `:on_target` | The curve reaches the target before `max`. | That time plus 1 µs, or `min` if that's longer |
+| `:above_max(needed)` | It reaches the target only at `needed`, which is `max` or later. | `max` |
+| `:not_reached` | It never does, because too many calls were cut off. | The previous one or the longest wait seen, whichever is longer, up to `max`. A wait that was cut off counts for no more than the kind's latest trial, and one that finished for 1 µs more. |
 | `:too_few_calls` | Fewer than `min_calls` finished or timed out. | The previous one |
+
+The extra microsecond is there because a deadline cuts off a call that ties with it. For the same reason, if you measure or set timeouts in coarser units, round up.
 
 The timeout sits right at the target, so a healthy operation is `:not_reached` some of the time, until a trial sees further. To raise an alarm, look at how far short the last point of `curve(kind)` falls.
 
@@ -72,8 +74,8 @@ The curve is an estimate. It assumes that a call which was cut off would have go
 Each of these holds for any policy that's accepted, and any calls, reported in any order. A kind's "latest calls" are the last `window` that were reported.
 
 - A call that timed out or was canceled is never counted as finishing, either in a recommendation or in the points that `curve` returns.
-- The status and the timeout are exactly those in the table above, by the textbook's Kaplan-Meier formula, with ties and with no rounding. So when the curve doesn't reach the target, the answer is `:not_reached` or `:too_few_calls`, and when it's `:on_target`, the timeout is the shortest in your bounds that meets the target. A new or forgotten kind starts at `initial`.
-- A report only shrinks the timeout to one that's `:on_target`, and never raises it beyond the longest of the kind's latest calls. It only raises it beyond the latest trial to let one of those calls finish, so without trials, calls that were cut off never raise it by themselves, however late they're reported.
+- The status and the timeout are exactly those in the table above, by the textbook's Kaplan-Meier formula, with ties and with no rounding. So when the curve doesn't reach the target, the answer is `:not_reached` or `:too_few_calls`, and when it's `:on_target`, the timeout is the shortest in your bounds before which the curve meets the target. A new or forgotten kind starts at `initial`.
+- A report only shrinks the timeout to one that's `:on_target`, and never raises it more than 1 µs beyond the longest of the kind's latest calls. It only raises it beyond the latest trial to let one of those calls finish, so without trials, calls that were cut off never raise it by themselves, however late they're reported.
 - `curve` has one point for each time at which one of the latest calls ended, in order, with the exact counts. `completed` is the Kaplan-Meier product of those counts, worked out in floats. It stays from 0 to 1, never falls, and is exactly level where no call finished.
 - Every timeout is within your bounds, even a trial's. A trial gets exactly `trial_factor` times the recommended timeout, up to `max`, and any other grant gets the recommended one.
 - From the start, the grants that are longer than the recommended timeout never exceed `trial_share` of a kind's grants. Any later stretch has fewer than two beyond its share.

@@ -6,17 +6,21 @@ import ./policy { Policy }
 import ./trials { TrialBudget }
 import ./window { Window }
 
+// A deadline cuts off a call that ties with it, so a timeout has to be this much longer than the
+// calls that it should let finish.
+const tick = 1us
+
 // What the curve says about a recommended timeout.
 pub type Status =
-  // It's the shortest timeout within the bounds at which the curve meets the target.
+  // It's the shortest timeout within the bounds before which the curve meets the target.
   | on_target
 
-  // The curve first reaches the target at this time, which is above `max`, so the timeout is `max`.
+  // The curve first reaches the target at this time, which is too late for `max`, the timeout.
   | above_max(Duration)
 
   // The curve never reaches the target, because too many calls were cut off. The timeout is the
   // previous one or the longest wait in the window, whichever is longer, up to `max`. A wait that
-  // was cut off counts for no more than the latest trial.
+  // was cut off counts for no more than the latest trial, and one that finished for 1us more.
   | not_reached
 
   // The window has fewer than `min_calls` that finished or timed out, so the timeout hasn't moved.
@@ -119,11 +123,11 @@ fn recommend(
     return Recommendation { timeout: longest.clamp(previous, policy.max), status: :not_reached }
   }
 
-  if needed > policy.max {
+  if needed >= policy.max {
     return Recommendation { timeout: policy.max, status: :above_max(needed) }
   }
 
-  Recommendation { timeout: max(needed, policy.min), status: :on_target }
+  Recommendation { timeout: max(needed + tick, policy.min), status: :on_target }
 }
 
 // A call that's cut off is measured a little over its timeout. If that could raise the timeout,
@@ -136,7 +140,7 @@ fn longest_wait(calls: [Call], latest_trial: Duration) -> Duration {
 
   tried = min(calls[calls.size - 1].elapsed, latest_trial)
   slowest = calls.find_last_where(call => call.outcome is :finished) else return tried
-  max(tried, calls[slowest].elapsed)
+  max(tried, calls[slowest].elapsed + tick)
 }
 
 // Whether a recommendation has the status that these calls give it, and the timeout that goes with
@@ -149,12 +153,13 @@ pub spec fn is_honest(recommendation: Recommendation, calls: [Call], policy: Pol
     :not_reached => has_enough and is_first_to_reach(calls, policy.target, none)
     :above_max(needed) => has_enough
       and is_first_to_reach(calls, policy.target, needed)
-      and needed > policy.max
+      and needed >= policy.max
       and timeout == policy.max
     :on_target => has_enough and any call in calls {
       call.outcome is :finished
         and is_first_to_reach(calls, policy.target, call.elapsed)
-        and timeout == max(call.elapsed, policy.min)
+        and call.elapsed < policy.max
+        and timeout == max(call.elapsed + 1us, policy.min)
     }
   }
 }
@@ -181,7 +186,7 @@ pub spec fn follows(
 
 // The time that a call counts for, when the curve doesn't reach the target.
 spec fn wait_of(call: Call, latest_trial: Duration) -> Duration {
-  if call.outcome is :finished { call.elapsed } else { min(call.elapsed, latest_trial) }
+  if call.outcome is :finished { call.elapsed + 1us } else { min(call.elapsed, latest_trial) }
 }
 
 // Whether a trial is `trial_factor` times the recommended timeout, or `max` if that's shorter.

@@ -17,7 +17,7 @@ test "the timeout doesn't move until enough calls finished or timed out" {
   learner.report_many(5, :canceled, 1ms)
   expect learner.recommendation == Recommendation { timeout: 500ms, status: :too_few_calls }
   learner.report_many(1, :finished, 40ms)
-  expect learner.recommendation == Recommendation { timeout: 40ms, status: :on_target }
+  expect learner.recommendation == Recommendation { timeout: 40.001ms, status: :on_target }
 }
 
 test "calls that were cut off aren't dropped, or taken to have finished" {
@@ -28,7 +28,7 @@ test "calls that were cut off aren't dropped, or taken to have finished" {
 
   // Dropping them would give 40ms, and taking them to have finished would give 100ms.
   learner.report_many(1, :finished, 300ms)
-  expect learner.recommendation == Recommendation { timeout: 300ms, status: :on_target }
+  expect learner.recommendation == Recommendation { timeout: 300.001ms, status: :on_target }
 }
 
 test "short of the target, the timeout rises to the longest wait, up to max" {
@@ -48,15 +48,17 @@ test "short of the target, only a call that finished takes the timeout beyond th
   learner.report_many(1, each(Outcome.timed_out, :canceled), 700ms)
   expect learner.recommendation == Recommendation { timeout: 200ms, status: :not_reached }
   learner.report_many(1, :finished, 300ms)
-  expect learner.recommendation == Recommendation { timeout: 300ms, status: :not_reached }
+  expect learner.recommendation == Recommendation { timeout: 300.001ms, status: :not_reached }
 }
 
 test "a target outside the bounds gets the nearer bound" {
   var learner = Learner.new(small)
   learner.report_many(20, :finished, 0s)
   expect learner.recommendation == Recommendation { timeout: 10ms, status: :on_target }
-  learner.report_many(20, :finished, 1s)
+  learner.report_many(20, :finished, 1s - 1us)
   expect learner.recommendation == Recommendation { timeout: 1s, status: :on_target }
+  learner.report_many(20, :finished, 1s)
+  expect learner.recommendation == Recommendation { timeout: 1s, status: :above_max(1s) }
   learner.report_many(20, :finished, 3s)
   expect learner.recommendation == Recommendation { timeout: 1s, status: :above_max(3s) }
 }
@@ -67,7 +69,7 @@ test "an outage is forgotten as it leaves the window" {
   learner.report_many(17, :finished, 40ms)
   expect learner.recommendation == Recommendation { timeout: 1s, status: :not_reached }
   learner.report_many(1, :finished, 40ms)
-  expect learner.recommendation == Recommendation { timeout: 40ms, status: :on_target }
+  expect learner.recommendation == Recommendation { timeout: 40.001ms, status: :on_target }
 }
 
 test "a trial multiplies the timeout, up to max" {

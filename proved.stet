@@ -6,17 +6,18 @@ import ./textbook
 import ./timeouts { Outcome, Policy, Timeouts }
 
 // A recommendation is the one that the textbook's curve gives for the calls that were reported.
-// It holds for every `time`, so it says both that a timeout is enough and that no shorter one is.
+// It holds for every deadline, `time`, so it says both that a timeout is enough and that no shorter
+// one is. The last moment at which a call can finish is 1us before its deadline.
 pub proof fn follows_the_textbook(timeouts: Timeouts, kind: Str, time: Duration) {
   spec policy = timeouts.policy
   spec calls = timeouts.history(kind)
   spec answer = timeouts.recommend(kind)
-  spec is_met = textbook.meets(calls, time.micros(), policy.target)
+  spec is_met = textbook.meets(calls, time.micros() - 1, policy.target)
   claim (answer.status is :too_few_calls)
     == (calls.count(call => call.outcome is :finished | :timed_out) < policy.min_calls)
   claim if answer.status is :not_reached { not is_met }
   claim if answer.status is :above_max(needed) {
-    is_met == (time >= needed) and needed > policy.max and answer.timeout == policy.max
+    is_met == (time > needed) and needed >= policy.max and answer.timeout == policy.max
   }
 
   claim if answer.status is :on_target and time >= policy.min { is_met == (time >= answer.timeout) }
@@ -25,10 +26,10 @@ pub proof fn follows_the_textbook(timeouts: Timeouts, kind: Str, time: Duration)
   prove is_permutation(sorted, calls) and is_in_order(sorted)
   prove every needed: Duration? {
     if is_first_to_reach(sorted, policy.target, needed) {
-      is_met == (needed is some(first) and first <= time)
+      is_met == (needed is some(first) and first < time)
     }
   } by {
-    textbook.agrees(calls, sorted, policy.target, needed, time.micros())
+    textbook.agrees(calls, sorted, policy.target, needed, time.micros() - 1)
   }
 }
 
@@ -41,7 +42,7 @@ pub proof fn on_target_beats_the_deadline(timeouts: Timeouts, kind: Str) {
     textbook.meets(timeouts.history(kind), just_before.micros(), timeouts.policy.target)
   }
 
-  follows_the_textbook(timeouts, kind, just_before)
+  follows_the_textbook(timeouts, kind, answer.timeout)
 }
 
 pub type Step = grant(Text) | report(Text, Outcome, Duration) | forget(Text)
@@ -108,17 +109,17 @@ pub fn tally(edit timeouts: Timeouts, steps: [Step], kind: Str) -> Tally {
 pub data Reach { highest_rise: Duration, longest_trial: Duration, longest_finish: Duration }
 
 // Only trials look beyond the cutoff. The laws above would let every call wait longer, so long as
-// the recommended timeout rose too. But it only rises as far as a trial went or a call finished.
+// the recommended timeout rose too. But it only rises as far as a trial went or a finish needed.
 pub fn reach_from_start(policy: Policy, steps: [Step], kind: Str) -> Reach {
   claim fails == (policy.problem() is not none)
   claim if succeeds {
-    result.highest_rise <= max(result.longest_trial, result.longest_finish)
+    result.highest_rise <= max(result.longest_trial, result.longest_finish + 1us)
   }
 
   var timeouts = Timeouts.new(policy)
   var highest_rise = 0s, longest_trial = 0s, longest_finish = 0s
   for step in steps {
-    invariant highest_rise <= max(longest_trial, longest_finish)
+    invariant highest_rise <= max(longest_trial, longest_finish + 1us)
     invariant timeouts.latest_trial(kind) <= longest_trial
     invariant every call in timeouts.history(kind) {
       call.outcome is not :finished or call.elapsed <= longest_finish

@@ -11,9 +11,10 @@ test "each kind has its own timeout and its own trials" {
   var timeouts = Timeouts.new(eager)
   timeouts.report("read", :finished, 20ms)
   timeouts.report("write", :finished, 300ms)
-  expect timeouts.grant("read") == Grant { timeout: 20ms, is_trial: false, status: :on_target }
-  expect timeouts.grant("write") == Grant { timeout: 300ms, is_trial: false, status: :on_target }
-  expect timeouts.grant("read") == Grant { timeout: 40ms, is_trial: true, status: :on_target }
+  expect timeouts.grant("read") == Grant { timeout: 20.001ms, is_trial: false, status: :on_target }
+  expect timeouts.grant("write")
+    == Grant { timeout: 300.001ms, is_trial: false, status: :on_target }
+  expect timeouts.grant("read") == Grant { timeout: 40.002ms, is_trial: true, status: :on_target }
   expect timeouts.recommend("scan") == Recommendation { timeout: 1s, status: :too_few_calls }
 }
 
@@ -62,16 +63,16 @@ fn plain_answer(
   }
 
   match model.quantile(latest, policy.target) {
-    some(time) if time > policy.max => Recommendation {
+    some(time) if time >= policy.max => Recommendation {
       timeout: policy.max,
       status: :above_max(time),
     }
-    some(time) => Recommendation { timeout: max(time, policy.min), status: :on_target }
+    some(time) => Recommendation { timeout: max(time + 1us, policy.min), status: :on_target }
     none => {
       var timeout = previous
       for call in latest {
-        limit = if call.outcome is :finished { policy.max } else { latest_trial }
-        timeout = max(timeout, min(call.elapsed, limit))
+        if call.outcome is :finished { timeout = max(timeout, min(call.elapsed + 1us, policy.max)) }
+        timeout = max(timeout, min(call.elapsed, latest_trial))
       }
 
       Recommendation { timeout, status: :not_reached }

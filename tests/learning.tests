@@ -10,7 +10,7 @@ const policy = Policy { min: 1ms, max: 60s, target: 0.9, window: 200, min_calls:
 fn call(edit timeouts: Timeouts, needed: Duration, patience: Duration = forever) {
   timeout = timeouts.grant("op").timeout
   expect policy.min <= timeout <= policy.max
-  if needed <= min(timeout, patience) {
+  if needed < timeout and needed <= patience {
     timeouts.report("op", :finished, needed)
   } else if patience < timeout {
     timeouts.report("op", :canceled, patience)
@@ -68,7 +68,7 @@ test "trials find slow calls that come at a fixed interval" {
     call(edit timeouts, if turn % 2 == slow_turn { 300ms } else { 10ms })
   }
 
-  expect timeouts.recommend("op") == Recommendation { timeout: 300ms, status: :on_target }
+  expect timeouts.recommend("op") == Recommendation { timeout: 300.001ms, status: :on_target }
 }
 
 test "a service that hangs takes the timeout to max, and never meets the target" {
@@ -82,7 +82,7 @@ test "callers who all give up early don't shrink the timeout" {
   for _ in 0..200 { call(edit timeouts, 80ms) }
   for _ in 0..500 {
     call(edit timeouts, 80ms, patience: 5ms)
-    expect timeouts.recommend("op").timeout == 80ms
+    expect timeouts.recommend("op").timeout == 80.001ms
   }
 }
 

@@ -39,10 +39,10 @@ fn Traffic.call(edit self, needed: Duration, late: Duration, patience: Duration 
   expect @trials * 1_000_000 <= @grants * @timeouts.policy.trial_share.units
 
   ran = min(needed, min(timeout, patience))
-  outcome: Outcome = if ran == needed {
-    :finished
-  } else if ran == timeout {
+  outcome: Outcome = if ran == timeout {
     :timed_out
+  } else if ran == needed {
+    :finished
   } else {
     :canceled
   }
@@ -115,10 +115,10 @@ test "calls that hung, and are reported after the service recovers, only delay t
   for _ in 0..120 + policy.window {
     traffic.call(30ms, 1ms)
     expect traffic.recommended() == Recommendation { timeout: 60s, status: :not_reached }
-      or traffic.recommended() == Recommendation { timeout: 31ms, status: :on_target }
+      or traffic.recommended() == Recommendation { timeout: 31.001ms, status: :on_target }
   }
 
-  expect traffic.recommended() == Recommendation { timeout: 31ms, status: :on_target }
+  expect traffic.recommended() == Recommendation { timeout: 31.001ms, status: :on_target }
 }
 
 test "without trials, calls that are reported late don't raise the timeout" {
@@ -136,7 +136,7 @@ test "late reports don't raise a timeout that meets the target" {
   for turn in 1..=3000 {
     traffic.call(if turn % 25 == 0 { 24h } else { 30ms }, 1ms)
     if turn >= 50 {
-      expect traffic.recommended() == Recommendation { timeout: 31ms, status: :on_target }
+      expect traffic.recommended() == Recommendation { timeout: 31.001ms, status: :on_target }
     }
   }
 }
@@ -145,15 +145,15 @@ test "a burst's fastest calls lower the timeout, until its slow ones are reporte
   var traffic = Traffic { timeouts: Timeouts.new(policy), gap: 0s }
   for millis in reverse 1..101 { traffic.call(millis * 1ms, 0s) }
   traffic.wait(20ms)
-  expect traffic.recommended() == Recommendation { timeout: 18ms, status: :on_target }
+  expect traffic.recommended() == Recommendation { timeout: 18.001ms, status: :on_target }
   traffic.wait(80ms)
-  expect traffic.recommended() == Recommendation { timeout: 90ms, status: :on_target }
+  expect traffic.recommended() == Recommendation { timeout: 90.001ms, status: :on_target }
 }
 
 shared port Learned = Timeouts { grant, report, recommend, curve }
 
 test "tasks that time their own calls never have a cutoff counted as a finish" {
-  // Without the room that `min` gives, a 3ms call would tie with a learned timeout of 3ms.
+  // The simulation resumes tasks a little late, and `min` leaves room for that.
   roomy = Policy { ..policy, min: 500ms, initial: 1s, trial_share: 0.25 }
   simulate(only: [], () => {
     with Learned = Timeouts.new(roomy) {
