@@ -17,9 +17,12 @@ table Phase | slowest: Duration | hangs_per_100: Int {
   recovered | 20ms              | 0
 }
 
-fn search(phase: Phase) {
+// Like most real clients, this fails if it doesn't get its answer.
+fn search(phase: Phase) -> Text {
   hangs = Random.below(100) < phase.hangs_per_100
-  _ = tasks.sleep(if hangs { 1h } else { Random.below(phase.slowest.micros()) * 1us })
+  needed = if hangs { 1h } else { Random.below(phase.slowest.micros()) * 1us }
+  if tasks.sleep(needed) is not :woke { fail NoAnswer {} }
+  "results"
 }
 
 // This is the part to copy: get a timeout, make the call, and report it however it ended.

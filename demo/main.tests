@@ -1,5 +1,15 @@
 import system { FakeLog, FakeStdout }
 
+test "a call that fails because it was cut off is still reported" {
+  with Learned = Timeouts.new(Policy { ..policy, initial: 5ms, min_calls: 1 }) {
+    for _ in 0..100 {
+      _ = timed_search(:slow) catch _ {}
+    }
+
+    expect Learned.recommend("search").timeout > 40ms
+  }
+}
+
 test "the demo's timeout goes to max while the service hangs, and comes back" {
   var stdout = FakeStdout.new()
   code = with Console = edit stdout, Log = FakeLog.new() { main() }
