@@ -27,6 +27,8 @@ fn search(phase: Phase) -> Text {
 
 // This is the part to copy: get a timeout, make the call, and report it however it ended.
 fn timed_search(phase: Phase) -> Outcome {
+  claim after Learned.grant(kind) returned _ { Learned.report(kind: kind) called }
+
   grant = Learned.grant("search")
   start = Clock.monotonic()
   outcome: Outcome = match tasks.within(grant.timeout, () => search(phase)) {
