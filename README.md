@@ -9,17 +9,23 @@ Add it with `stet add DIR scope/timeouts`, where DIR is this folder.
 import scope/timeouts { Policy, Timeouts }
 import tasks
 
-fn search() { _ = tasks.sleep(20ms) }
+fn search() -> Text {
+  if tasks.sleep(20ms) is not :woke { fail NoAnswer {} }
+  "results"
+}
 
 fn main() {
   var timeouts = Timeouts.new(Policy { min: 5ms, max: 2s, target: 0.95, min_calls: 20 })
   for _ in 0..50 {
     grant = timeouts.grant("search")
     start = Clock.monotonic()
-    ended = tasks.within(grant.timeout, () => search())
+
+    // A failure that wasn't caught here would skip the report.
+    ended = tasks.within(grant.timeout, () => some(search()) catch _ { none })
     elapsed = Clock.monotonic() - start
     match ended {
-      :whole(_) => timeouts.report("search", :finished, elapsed)
+      :whole(some(_)) => timeouts.report("search", :finished, elapsed)
+      :whole(none) => timeouts.report("search", :canceled, elapsed)
       :cut_short(_) if tasks.is_canceled() => timeouts.report("search", :canceled, elapsed)
       :cut_short(_) => timeouts.report("search", :timed_out, elapsed)
     }
@@ -42,7 +48,7 @@ demo/main.stet shares one `Timeouts` among several tasks, and follows a service 
 | `curve(kind)` | Returns the curve's points, with the estimated share completed at each. |
 | `forget(kind)` | Frees a kind's history. Kinds are kept until then, so don't name them from outside input. |
 
-The package reads no clock and runs no calls itself. If a call ends in an error, you decide whether that's an answer (`:finished`) or a wait that was cut off (`:canceled`). For kinds that need different bounds, make one `Timeouts` for each policy.
+The package reads no clock and runs no calls itself. Most calls fail when they're cut off, so catch the failure and report the call before you pass it on. If a call ends in some other error, you decide whether that's an answer (`:finished`) or a wait that was cut off (`:canceled`). For kinds that need different bounds, make one `Timeouts` for each policy.
 
 | Status | What it means | The recommended timeout |
 |-|-|-|
@@ -82,6 +88,7 @@ Each of these holds for any policy that's accepted, and any calls, reported in a
 - Trials do come. While a kind's timeout is below `max` and it isn't forgotten, any stretch is fewer than two short of its share.
 - Nothing done to one kind changes another, and a refused report changes nothing.
 - A policy is refused only if it breaks a rule that a `PolicyError` names, and is always refused if it does.
+- The demo's `timed_search` reports every call that it's granted, even one that fails.
 
 The proofs are about the calls as they're reported. They can't tell whether you report every call, or time it correctly, or whether the curve predicts your next calls. They assume the claims of Stet's own libraries.
 
@@ -90,6 +97,6 @@ The proofs are about the calls as they're reported. They can't tell whether you 
 - That the timeout settles near the true quantile and follows a service that changes. This is tested with calls that are reported at once, and with calls that overlap, are reported out of order and run up to 2 ms over.
 - That trials reach every place in a repeating pattern of calls.
 - That tasks can share one `Timeouts` through a port.
-- The wording of errors, that `Timeouts.new` passes on the right one, and the demo.
+- The wording of errors, that `Timeouts.new` passes on the right one, and the rest of the demo.
 
 The whole package is also compared with a plain model, under random policies with windows from 1 to 24, and at the default window of 1,000. The curve is compared with a published one.

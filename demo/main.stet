@@ -31,8 +31,12 @@ fn timed_search(phase: Phase) -> Outcome {
 
   grant = Learned.grant("search")
   start = Clock.monotonic()
-  outcome: Outcome = match tasks.within(grant.timeout, () => search(phase)) {
-    :whole(_) => :finished
+
+  // A failure that wasn't caught here would skip the report.
+  ended = tasks.within(grant.timeout, () => some(search(phase)) catch _ { none })
+  outcome: Outcome = match ended {
+    :whole(some(_)) => :finished
+    :whole(none) => :canceled  // An error doesn't show how long an answer would have taken.
     :cut_short(_) => if tasks.is_canceled() { :canceled } else { :timed_out }
   }
 

@@ -2,9 +2,7 @@ import system { FakeLog, FakeStdout }
 
 test "a call that fails because it was cut off is still reported" {
   with Learned = Timeouts.new(Policy { ..policy, initial: 5ms, min_calls: 1 }) {
-    for _ in 0..100 {
-      _ = timed_search(:slow) catch _ {}
-    }
+    for _ in 0..100 { _ = timed_search(:slow) }
 
     expect Learned.recommend("search").timeout > 40ms
   }
