@@ -6,10 +6,23 @@
   the calls show only that the target needs at least that. Jumping to the upper bound would give
   every call a long trial, whatever share was allowed. So an operation that hangs more often than
   the target allows climbs to the upper bound, trial by trial, and stays there until it recovers.
+  With the defaults, 210 hung calls take every call from 50 ms to a bound of 60 s, and `trial_share`
+  only sets how fast. The alternative is to let only the trials climb, and raise the timeout only to
+  calls that finished. Then an outage would hold up just that share of calls.
+- **Is one finished call enough to be on target?** By the textbook's curve, the longest call speaks
+  for all that were cut off before it. So 999 calls that timed out at 50 ms, and one trial that
+  finished at 60 ms, give `:on_target`, until later calls show otherwise. The alternative is to ask
+  for some number of calls at risk at that time, which would be slower to learn from trials.
 - **Should calls in flight count?** The spec only has calls that ended. In a burst the fast ones
   are reported first, so the timeout dips until the slow ones are: 100 calls of 1 to 100 ms that
-  start together give 18 ms on the way to 90 ms. Counting them would need a clock, and an id for
-  each call.
+  start together give 18 ms on the way to 90 ms. With the defaults, a new kind that gets 10,000
+  such calls a second finishes 82% of its first 1,000, and 99% after that. Counting them would need
+  a clock, and an id for each call.
+- **Should canceled calls take places in the window?** They do, and don't count toward `min_calls`.
+  So with the defaults, a kind whose calls are 95% canceled stays at `:too_few_calls` and never
+  learns, even if most of the others time out. So does one with 10% canceled, if `window` equals
+  `min_calls`. The alternative is a window of calls that weren't canceled, with the canceled ones
+  kept beside them, which would need a second limit on memory.
 - **A share of what?** We take it to be a share of the timeouts granted for one kind of operation,
   and not of the time spent waiting. No kind can spend another's share.
 - **How long does the past count?** The spec doesn't say. A service changes, so only each kind's
@@ -33,4 +46,3 @@
 - A trial's `status` is that of the recommended timeout, and not of the longer one.
 - The curve takes a reported time as it is, even if it's above `max` or no timeout was granted for it.
 - A call that's cut off at the same time as another finishes counts as the longer of the two.
-- Canceled calls take places in the window, so a flood of them brings back `:too_few_calls`.

@@ -59,7 +59,9 @@ The package reads no clock and runs no calls itself. Most calls fail when they'r
 
 The extra microsecond is there because a deadline cuts off a call that ties with it. For the same reason, if you measure or set timeouts in coarser units, round up.
 
-The timeout sits right at the target, so a healthy operation is `:not_reached` some of the time, until a trial sees further. To raise an alarm, look at how far short the last point of `curve(kind)` falls.
+The timeout sits right at the target, so a healthy operation is `:not_reached` some of the time, until a trial sees further. To raise an alarm, look at how far short the last point of `curve(kind)` falls. Look at its `at_risk` too, since a single trial that finishes beyond every cutoff takes the curve to 1.
+
+`trial_share` limits the grants that are longer than the recommended timeout. Short of the target, a trial that times out raises that timeout for every call, so an outage takes them all to `max`. With a share of 0 there's nothing to undo a dip, and the timeout settles somewhat short of the target.
 
 A call only counts once it's reported. In a burst, the fast calls are reported first, so the timeout can dip, and read `:on_target`, until the slow ones end. It dips less if `window` and `min_calls` are well above the number of calls in flight.
 
@@ -72,7 +74,7 @@ A call only counts once it's reported. In a burst, the fast calls are reported f
 | `trial_share` | 0.05 | The largest share of a kind's grants that may be trials. There are none at `max`. |
 | `trial_factor` | 2 | A trial gets this many times the timeout, up to `max`. |
 | `window` | 1000 | How many of a kind's latest calls count. |
-| `min_calls` | 100 | How many of those must have finished or timed out. |
+| `min_calls` | 100 | How many of those must have finished or timed out. Leave room in the window for canceled calls, or nothing is learned. |
 
 The curve is an estimate. It assumes that a call which was cut off would have gone on like the others that ran that long, and it can't resolve a target finer than its window, so 0.999 needs a window of several thousand. A report takes time in proportion to the window: we measured about 7 µs at 1,000 calls, and 0.7 ms at 100,000.
 
@@ -81,7 +83,7 @@ Each of these holds for any policy that's accepted, and any calls, reported in a
 
 - A call that timed out or was canceled is never counted as finishing, either in a recommendation or in the points that `curve` returns.
 - The status and the timeout are exactly those in the table above, by the textbook's Kaplan-Meier formula, with ties and with no rounding. So when the curve doesn't reach the target, the answer is `:not_reached` or `:too_few_calls`, and when it's `:on_target`, the timeout is the shortest in your bounds before which the curve meets the target. A new or forgotten kind starts at `initial`.
-- A report only shrinks the timeout to one that's `:on_target`, and never raises it more than 1 µs beyond the longest of the kind's latest calls. It only raises it beyond the latest trial to let one of those calls finish, so without trials, calls that were cut off never raise it by themselves, however late they're reported.
+- A report only shrinks the timeout to one that's `:on_target`, and never raises it more than 1 µs beyond the longest of the kind's latest calls. It only raises it beyond the latest trial as far as one of those calls needed to finish, however late the others are reported.
 - `curve` has one point for each time at which one of the latest calls ended, in order, with the exact counts. `completed` is the Kaplan-Meier product of those counts, worked out in floats. It stays from 0 to 1, never falls, and is exactly level where no call finished.
 - Every timeout is within your bounds, even a trial's. A trial gets exactly `trial_factor` times the recommended timeout, up to `max`, and any other grant gets the recommended one.
 - From the start, the grants that are longer than the recommended timeout never exceed `trial_share` of a kind's grants. Any later stretch has fewer than two beyond its share.
