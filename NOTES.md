@@ -44,5 +44,6 @@
 ## Other rules that a user would notice
 - Trials come at uneven intervals, and the same calls always get the same ones.
 - A trial's `status` is that of the recommended timeout, and not of the longer one.
-- The curve takes a reported time as it is, even if it's above `max` or no timeout was granted for it.
+- The curve takes a reported time as it is, even if it's above `max` or no timeout was granted
+  for it.
 - A call that's cut off at the same time as another finishes counts as the longer of the two.

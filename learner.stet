@@ -15,7 +15,8 @@ pub type Status =
   // It's the shortest timeout within the bounds before which the curve meets the target.
   | on_target
 
-  // The curve first reaches the target at this time, which is too late for `max`, the timeout.
+  // The curve first reaches the target at this time, which is `max` or later, so the timeout is
+  // `max`.
   | above_max(Duration)
 
   // The curve never reaches the target, because too many calls were cut off. The timeout is the
