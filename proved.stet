@@ -104,34 +104,48 @@ pub fn tally(edit timeouts: Timeouts, steps: [Step], kind: Str) -> Tally {
   Tally { grants, long, was_interrupted }
 }
 
-// How far one kind's timeout rose, and how far its calls had shown or tried. Each is 0s if there
-// was no such thing.
-pub data Reach { highest_rise: Duration, longest_trial: Duration, longest_finish: Duration }
+// How far one kind's timeouts went, beside how long its calls had been seen to need.
+pub data Reach {
+  // Each is 0s if there was no such thing.
+  highest_rise: Duration,
+  longest_finish: Duration,
+
+  // A grant is speculative if it's longer than the first timeout, and than any finish had needed.
+  grants: Size,
+  speculative: Size,
+}
 
 // Only trials look beyond the cutoff. The laws above would let every call wait longer, so long as
-// the recommended timeout rose too. But it only rises as far as a trial went or a finish needed.
+// the recommended timeout rose too. But it only rises as far as a finish needed, so however many
+// calls hang, only the trials' share wait longer than that.
 pub fn reach_from_start(policy: Policy, steps: [Step], kind: Str) -> Reach {
   claim fails == (policy.problem() is not none)
+  claim if succeeds { result.highest_rise <= result.longest_finish + 1us }
   claim if succeeds {
-    result.highest_rise <= max(result.longest_trial, result.longest_finish + 1us)
+    result.speculative * 1_000_000 <= result.grants * policy.trial_share.units
   }
 
   var timeouts = Timeouts.new(policy)
-  var highest_rise = 0s, longest_trial = 0s, longest_finish = 0s
-  for step in steps {
-    invariant highest_rise <= max(longest_trial, longest_finish + 1us)
-    invariant timeouts.latest_trial(kind) <= longest_trial
+  var highest_rise = 0s, longest_finish = 0s, grants = 0, speculative = 0
+  first = policy.initial else policy.max
+  for at, step in steps {
+    invariant timeouts.policy == policy and 0 <= speculative <= grants <= at
+    invariant highest_rise <= longest_finish + 1us
+    invariant timeouts.recommend(kind).timeout <= max(first, longest_finish + 1us)
+    invariant speculative * 1_000_000 + timeouts.credit(kind) <= grants * policy.trial_share.units
     invariant every call in timeouts.history(kind) {
       call.outcome is not :finished or call.elapsed <= longest_finish
     }
 
-    before = timeouts.recommend(kind).timeout
     match step {
       :grant(name) => {
         granted = timeouts.grant(name).timeout
-        if name == kind and granted > before { longest_trial = max(longest_trial, granted) }
+        if name != kind { continue }
+        grants += 1
+        if granted > max(first, longest_finish + 1us) { speculative += 1 }
       }
       :report(name, outcome, elapsed) => {
+        before = timeouts.recommend(kind).timeout
         timeouts.report(name, outcome, elapsed) catch _ { continue }
         if name == kind and outcome is :finished { longest_finish = max(longest_finish, elapsed) }
         after = timeouts.recommend(kind).timeout
@@ -141,5 +155,5 @@ pub fn reach_from_start(policy: Policy, steps: [Step], kind: Str) -> Reach {
     }
   }
 
-  Reach { highest_rise, longest_trial, longest_finish }
+  Reach { highest_rise, longest_finish, grants, speculative }
 }

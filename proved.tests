@@ -18,13 +18,14 @@ test "forgetting a kind, or reaching max, interrupts its trials" {
     == Tally { grants: 6, long: 0, was_interrupted: true }
 }
 
-test "a reach has one kind's highest rise, longest trial and longest finish" {
-  steps = grants_of("read", 4) + [
+test "a reach has one kind's highest rise, longest finish and speculative grants" {
+  steps = grants_of("read", 4) + grants_of("write", 4) + [
     :report("read", :finished, 70ms),
     :report("read", :timed_out, 90ms),
     :report("write", :finished, 800ms),
+    :grant("read"),
   ]
 
   expect reach_from_start(policy, steps, "read")
-    == Reach { highest_rise: 90ms, longest_trial: 100ms, longest_finish: 70ms }
+    == Reach { highest_rise: 70.001ms, longest_finish: 70ms, grants: 5, speculative: 1 }
 }

@@ -95,16 +95,11 @@ pub fn Timeouts.report(edit self, kind: Str, outcome: Outcome, elapsed: Duration
   claim @latest_trial(kind) == (old self).latest_trial(kind)
   claim changes_only(kind, old self, self)
 
-  // The timeout only shrinks to one that meets the target, and only rises just past a call.
+  // The timeout only shrinks to one that meets the target, and only rises to let a call finish.
   claim @recommend(kind).timeout >= previous or @recommend(kind).status is :on_target
-  claim @recommend(kind).timeout <= previous
-    or any call in @history(kind) { @recommend(kind).timeout <= call.elapsed + 1us }
-
-  // It only rises beyond the latest trial to let a call finish.
-  claim @recommend(kind).timeout <= max(previous, @latest_trial(kind))
-    or any call in @history(kind) {
-      call.outcome is :finished and @recommend(kind).timeout <= call.elapsed + 1us
-    }
+  claim @recommend(kind).timeout <= previous or any call in @history(kind) {
+    call.outcome is :finished and @recommend(kind).timeout <= call.elapsed + 1us
+  }
 
   // Short of the target, only `max` can cut off a call like one that's been seen to finish.
   claim if succeeds and @recommend(kind).status is :not_reached {
