@@ -1,14 +1,6 @@
 # Notes
 
 ## Open questions about the spec
-- **What timeout goes with a curve that doesn't reach the target?** The spec only asks that the
-  answer says so. We keep the timeout that was in force, or raise it to the longest wait seen, since
-  the calls show only that the target needs at least that. Jumping to the upper bound would give
-  every call a long trial, whatever share was allowed. So an operation that hangs more often than
-  the target allows climbs to the upper bound, trial by trial, and stays there until it recovers.
-  With the defaults, 210 hung calls take every call from 50 ms to a bound of 60 s, and `trial_share`
-  only sets how fast. The alternative is to let only the trials climb, and raise the timeout only to
-  calls that finished. Then an outage would hold up just that share of calls.
 - **Is one finished call enough to be on target?** By the textbook's curve, the longest call speaks
   for all that were cut off before it. So 999 calls that timed out at 50 ms, and one trial that
   finished at 60 ms, give `:on_target`, until later calls show otherwise. The alternative is to ask
@@ -37,9 +29,12 @@
    given that a call which ties with its deadline is cut off.
 6. My timeout never shrinks unless the curve shows that the shorter one meets the target.
 7. Calls of one kind never change another kind's timeout.
-8. A report never raises my timeout more than 1 µs beyond the longest that a recent call has run.
-9. Only trials look beyond the cutoff. My timeout only rises as far as a trial went, or just
-   past a call that finished.
+8. My recommended timeout only rises to let a call finish. A report never raises it more than 1 µs
+   past the slowest of the latest calls that finished.
+9. However long an outage lasts, the calls that get more than the recommended timeout stay within
+   my trial share, and none gets more than `max`.
+10. While a kind stays `:not_reached`, once its latest trial has timed out, the next is longer, up
+    to `max`, whatever my window.
 
 ## Other rules that a user would notice
 - Trials come at uneven intervals, and the same calls always get the same ones.

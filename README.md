@@ -54,14 +54,20 @@ The package reads no clock and runs no calls itself. Most calls fail when they'r
 |-|-|-|
 | `:on_target` | The curve reaches the target before `max`. | That time plus 1 µs, or `min` if that's longer |
 | `:above_max(needed)` | It reaches the target only at `needed`, which is `max` or later. | `max` |
-| `:not_reached` | It never does, because too many calls were cut off. | The previous one or the longest wait seen, whichever is longer, up to `max`. A wait that was cut off counts for no more than the kind's latest trial, and one that finished for 1 µs more. |
+| `:not_reached` | It never does, because too many calls were cut off. | The previous one, or 1 µs past the slowest of the latest calls that finished, whichever is longer, up to `max` |
 | `:too_few_calls` | Fewer than `min_calls` finished or timed out. | The previous one |
 
 The extra microsecond is there because a deadline cuts off a call that ties with it. For the same reason, if you measure or set timeouts in coarser units, round up.
 
 The timeout sits right at the target, so a healthy operation is `:not_reached` some of the time, until a trial sees further. To raise an alarm, look at how far short the last point of `curve(kind)` falls. Look at its `at_risk` too, since a single trial that finishes beyond every cutoff takes the curve to 1.
 
-`trial_share` limits the grants that are longer than the recommended timeout. Short of the target, a trial that times out raises that timeout for every call, so an outage takes them all to `max`. With a share of 0 there's nothing to undo a dip, and the timeout settles somewhat short of the target.
+`trial_share` limits the grants that are longer than the recommended timeout. With a share of 0 there's nothing to undo a dip, and the timeout settles somewhat short of the target.
+
+In an outage, only trials wait longer. They climb, so that a service which has become much slower is still found. While the status is `:not_reached`, a trial gets `trial_factor` times the longer of these, up to `max`:
+- The recommended timeout.
+- The longest wait that timed out or was canceled since the last report that left the kind `:on_target`, or since the kind was new, even if it has left the window. A wait counts for no more than the kind's latest trial when it was reported, and for nothing before the first trial.
+
+The timeout only shrinks to one that's on target. So a kind that starts at `max`, and hangs too often from its first call, stays there. Set `initial` to avoid that.
 
 A call only counts once it's reported. In a burst, the fast calls are reported first, so the timeout can dip, and read `:on_target`, until the slow ones end. It dips less if `window` and `min_calls` are well above the number of calls in flight.
 
@@ -72,7 +78,7 @@ A call only counts once it's reported. In a burst, the fast calls are reported f
 | `target` | 0.99 | The share of calls that should finish in time. Shares are exact decimals, with six places. |
 | `initial` | `max` | The timeout until there's something to learn from. |
 | `trial_share` | 0.05 | The largest share of a kind's grants that may be trials. There are none at `max`. |
-| `trial_factor` | 2 | A trial gets this many times the timeout, up to `max`. |
+| `trial_factor` | 2 | A trial gets this many times the timeout, up to `max`. Short of the target, trials climb by it. |
 | `window` | 1000 | How many of a kind's latest calls count. |
 | `min_calls` | 100 | How many of those must have finished or timed out. Leave room in the window for canceled calls, or nothing is learned. |
 
@@ -83,10 +89,11 @@ Each of these holds for any policy that's accepted, and any calls, reported in a
 
 - A call that timed out or was canceled is never counted as finishing, either in a recommendation or in the points that `curve` returns.
 - The status and the timeout are exactly those in the table above, by the textbook's Kaplan-Meier formula, with ties and with no rounding. So when the curve doesn't reach the target, the answer is `:not_reached` or `:too_few_calls`, and when it's `:on_target`, the timeout is the shortest in your bounds before which the curve meets the target. A new or forgotten kind starts at `initial`.
-- A report only shrinks the timeout to one that's `:on_target`, and never raises it more than 1 µs beyond the longest of the kind's latest calls. It only raises it beyond the latest trial as far as one of those calls needed to finish, however late the others are reported.
+- A report only shrinks the timeout to one that's `:on_target`, and never raises it more than 1 µs past the slowest of the kind's latest calls that finished.
 - `curve` has one point for each time at which one of the latest calls ended, in order, with the exact counts. `completed` is the Kaplan-Meier product of those counts, worked out in floats. It stays from 0 to 1, never falls, and is exactly level where no call finished.
-- Every timeout is within your bounds, even a trial's. A trial gets exactly `trial_factor` times the recommended timeout, up to `max`, and any other grant gets the recommended one.
+- Every timeout is within your bounds, even a trial's. A trial gets exactly the length given above while the status is `:not_reached`, and otherwise `trial_factor` times the recommended timeout, up to `max`. Any other grant gets the recommended one.
 - From the start, the grants that are longer than the recommended timeout never exceed `trial_share` of a kind's grants. Any later stretch has fewer than two beyond its share.
+- However many calls hang, at most `trial_share` of a kind's grants are both longer than `initial` and more than 1 µs past every call that had finished.
 - Trials do come. While a kind's timeout is below `max` and it isn't forgotten, any stretch is fewer than two short of its share.
 - Nothing done to one kind changes another, and a refused report changes nothing.
 - A policy is refused only if it breaks a rule that a `PolicyError` names, and is always refused if it does.

@@ -20,8 +20,8 @@ pub type Status =
   | above_max(Duration)
 
   // The curve never reaches the target, because too many calls were cut off. The timeout is the
-  // previous one or the longest wait in the window, whichever is longer, up to `max`. A wait that
-  // was cut off counts for no more than the latest trial, and one that finished for 1us more.
+  // previous one, or 1us past the slowest call in the window that finished, whichever is longer, up
+  // to `max`. Trials get longer each time that one times out.
   | not_reached
 
   // The window has fewer than `min_calls` that finished or timed out, so the timeout hasn't moved.
@@ -39,6 +39,10 @@ pub type Learner {
   pub readonly recommendation: Recommendation,
   pub readonly trials: TrialBudget,
   pub readonly latest_trial: Duration = 0s,  // Its length, or 0s before the first.
+
+  // The longest wait that was cut off since the kind was last on target, for trials to climb from.
+  // It's kept apart from the window, which may turn over between one trial and the next.
+  pub readonly longest_cutoff: Duration = 0s,
 }
   claim @policy.problem() is none
   claim @policy.min <= @recommendation.timeout <= @policy.max
@@ -49,6 +53,7 @@ pub fn Learner.new(policy: Policy) -> Learner {
   proved require policy.problem() is none
   claim result.policy == policy and result.window.arrivals.size == 0 and result.trials.credit == 0
   claim result.recommendation == first_recommendation(policy) and result.latest_trial == 0s
+  claim result.longest_cutoff == 0s
 
   recommendation = first_recommendation(policy)
   Learner { policy, window: Window.new(), recommendation, trials: TrialBudget.new() }
@@ -68,7 +73,7 @@ pub fn Learner.grant(edit self) -> Grant {
   claim result.is_trial == (result.timeout > @recommendation.timeout)
   claim result.status == @recommendation.status
   claim if result.is_trial {
-    is_trial_length(result.timeout, @recommendation.timeout, @policy)
+    is_trial_length(result.timeout, @recommendation, @longest_cutoff, @policy)
   }
 
   // A trial is paid for out of the share, and the share is only left unused at max.
@@ -83,7 +88,8 @@ pub fn Learner.grant(edit self) -> Grant {
   // A trial that falls due at max is dropped. Saving it would bring a burst of trials later.
   is_trial = @trials.next_is_trial(@policy.trial_share) and timeout < @policy.max
   if not is_trial { return Grant { timeout, is_trial, status } }
-  @latest_trial = min(timeout * @policy.trial_factor, @policy.max)
+  base = if status is :not_reached { max(timeout, @longest_cutoff) } else { timeout }
+  @latest_trial = min(base * @policy.trial_factor, @policy.max)
   Grant { timeout: @latest_trial, is_trial, status }
 }
 
@@ -92,25 +98,28 @@ pub fn Learner.report(edit self, call: Call) {
   claim @window.arrivals.items() == if all.size > @policy.window { all[1..] } else { all }
   claim @policy == old @policy and @trials == old @trials and @latest_trial == old @latest_trial
   spec previous = old @recommendation.timeout
-  claim follows(@recommendation, previous, @latest_trial, @window.arrivals.items(), @policy)
+  claim follows(@recommendation, previous, @window.arrivals.items(), @policy)
+  claim @longest_cutoff
+    == cutoff_after(call, @recommendation.status, old @longest_cutoff, @latest_trial)
 
   // The timeout only shrinks to one that meets the target.
   claim @recommendation.timeout >= previous or @recommendation.status is :on_target
 
   @window.add(call, @policy.window)
-  @recommendation = recommend(@window.sorted, @policy, @recommendation.timeout, @latest_trial)
+  @recommendation = recommend(@window.sorted, @policy, @recommendation.timeout)
+  if @recommendation.status is :on_target {
+    @longest_cutoff = 0s
+  } else if call.outcome is not :finished {
+    // A call that's reported late mustn't make the next trial skip ahead.
+    @longest_cutoff = max(@longest_cutoff, min(call.elapsed, @latest_trial))
+  }
 }
 
-fn recommend(
-  calls: [Call],
-  policy: Policy,
-  previous: Duration,
-  latest_trial: Duration,
-) -> Recommendation {
+fn recommend(calls: [Call], policy: Policy, previous: Duration) -> Recommendation {
   proved require policy.problem() is none and policy.min <= previous <= policy.max
   proved require is_in_order(calls)
   claim policy.min <= result.timeout <= policy.max
-  claim is_honest(result, calls, policy) and follows(result, previous, latest_trial, calls, policy)
+  claim is_honest(result, calls, policy) and follows(result, previous, calls, policy)
   claim result.timeout >= previous or result.status is :on_target
 
   if calls.count(call => call.outcome is not :canceled) < policy.min_calls {
@@ -118,10 +127,10 @@ fn recommend(
   }
 
   needed = time_to_reach(calls, policy.target) else {
-    // The target needs at least the longest wait. That's no reason to come down to it, since
-    // callers that cancel early say nothing about how long is enough.
-    longest = longest_wait(calls, latest_trial)
-    return Recommendation { timeout: longest.clamp(previous, policy.max), status: :not_reached }
+    // A wait that was cut off doesn't show that a longer one would have finished, so only a finish
+    // raises the timeout. Nor is it a reason to come down, since its caller may have left early.
+    timeout = time_for_every_finish(calls).clamp(previous, policy.max)
+    return Recommendation { timeout, status: :not_reached }
   }
 
   if needed >= policy.max {
@@ -131,17 +140,18 @@ fn recommend(
   Recommendation { timeout: max(needed + tick, policy.min), status: :on_target }
 }
 
-// A call that's cut off is measured a little over its timeout. If that could raise the timeout,
-// every call would wait longer than the last, whatever share of trials was allowed. So such a wait
-// counts for no more than the latest trial.
-fn longest_wait(calls: [Call], latest_trial: Duration) -> Duration {
-  proved require calls.size > 0 and is_in_order(calls)
-  claim every call in calls { result >= wait_of(call, latest_trial) }
-  claim any call in calls { result == wait_of(call, latest_trial) }
+// Returns the shortest timeout that all the finished calls would beat, or 0s if there are none.
+fn time_for_every_finish(calls: [Call]) -> Duration {
+  proved require is_in_order(calls)
+  claim every call in calls {
+    call.outcome is not :finished or result >= call.elapsed + 1us
+  }
 
-  tried = min(calls[calls.size - 1].elapsed, latest_trial)
-  slowest = calls.find_last_where(call => call.outcome is :finished) else return tried
-  max(tried, calls[slowest].elapsed + tick)
+  claim result == 0s
+    or any call in calls { call.outcome is :finished and result == call.elapsed + 1us }
+
+  slowest = calls.find_last_where(call => call.outcome is :finished) else return 0s
+  calls[slowest].elapsed + tick
 }
 
 // Whether a recommendation has the status that these calls give it, and the timeout that goes with
@@ -170,7 +180,6 @@ pub spec fn is_honest(recommendation: Recommendation, calls: [Call], policy: Pol
 pub spec fn follows(
   next: Recommendation,
   previous: Duration,
-  latest_trial: Duration,
   calls: [Call],
   policy: Policy,
 ) -> Bool {
@@ -178,19 +187,39 @@ pub spec fn follows(
   match next.status {
     :too_few_calls => timeout == previous
     :not_reached => timeout >= previous
-      and every call in calls { timeout >= min(wait_of(call, latest_trial), policy.max) }
-      and (timeout == previous
-        or any call in calls { timeout == min(wait_of(call, latest_trial), policy.max) })
+      and every call in calls {
+        call.outcome is not :finished or timeout >= min(call.elapsed + 1us, policy.max)
+      }
+      and (timeout == previous or any call in calls {
+        call.outcome is :finished and timeout == min(call.elapsed + 1us, policy.max)
+      })
     :on_target | :above_max(_) => true
   }
 }
 
-// The time that a call counts for, when the curve doesn't reach the target.
-spec fn wait_of(call: Call, latest_trial: Duration) -> Duration {
-  if call.outcome is :finished { call.elapsed + 1us } else { min(call.elapsed, latest_trial) }
+// The wait that trials climb from, once a report of this call has left the kind with this status.
+pub spec fn cutoff_after(
+  call: Call,
+  status: Status,
+  before: Duration,
+  latest_trial: Duration,
+) -> Duration {
+  if status is :on_target { return 0s }
+  match call.outcome {
+    :finished => before
+    :timed_out | :canceled => max(before, min(call.elapsed, latest_trial))
+  }
 }
 
 // Whether a trial is `trial_factor` times the recommended timeout, or `max` if that's shorter.
-pub spec fn is_trial_length(trial: Duration, recommended: Duration, policy: Policy) -> Bool {
-  trial.micros() == min(recommended.micros() * policy.trial_factor, policy.max.micros())
+// While the curve doesn't reach the target, a longer cutoff takes the recommended timeout's place.
+pub spec fn is_trial_length(
+  trial: Duration,
+  recommended: Recommendation,
+  longest_cutoff: Duration,
+  policy: Policy,
+) -> Bool {
+  climbs = recommended.status is :not_reached and longest_cutoff > recommended.timeout
+  base = if climbs { longest_cutoff } else { recommended.timeout }
+  trial.micros() == min(base.micros() * policy.trial_factor, policy.max.micros())
 }

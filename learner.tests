@@ -31,22 +31,23 @@ test "calls that were cut off aren't dropped, or taken to have finished" {
   expect learner.recommendation == Recommendation { timeout: 300.001ms, status: :on_target }
 }
 
-test "short of the target, the timeout rises to the longest wait, up to max" {
-  var learner = Learner.new(Policy { ..small, trial_share: 1 })
-  expect learner.grant().timeout == 1s
-  learner.report_many(10, :timed_out, 700ms)
-  expect learner.recommendation == Recommendation { timeout: 700ms, status: :not_reached }
-  learner.report_many(1, :timed_out, 1h)
+test "short of the target, the timeout rises past the slowest finish, up to max" {
+  var learner = Learner.new(small)
+  learner.report_many(10, :timed_out, 2h)
+  learner.report_many(1, :finished, 700ms)
+  learner.report_many(1, :finished, 600ms)
+  expect learner.recommendation == Recommendation { timeout: 700.001ms, status: :not_reached }
+  learner.report_many(1, :finished, 1h)
   expect learner.recommendation == Recommendation { timeout: 1s, status: :not_reached }
 }
 
-test "short of the target, only a call that finished takes the timeout beyond the latest trial" {
+test "short of the target, a wait that was cut off doesn't raise the timeout, even a trial's" {
   var learner = Learner.new(Policy { ..small, initial: 100ms, trial_share: 1 })
   learner.report_many(10, :timed_out, 700ms)
   expect learner.recommendation == Recommendation { timeout: 100ms, status: :not_reached }
   expect learner.grant().timeout == 200ms
   learner.report_many(1, each(Outcome.timed_out, :canceled), 700ms)
-  expect learner.recommendation == Recommendation { timeout: 200ms, status: :not_reached }
+  expect learner.recommendation == Recommendation { timeout: 100ms, status: :not_reached }
   learner.report_many(1, :finished, 300ms)
   expect learner.recommendation == Recommendation { timeout: 300.001ms, status: :not_reached }
 }

@@ -16,7 +16,8 @@ pub data Policy {
   // The largest share of a kind's calls that may get a long trial.
   trial_share: Rate = 0.05,
 
-  // A trial gets this many times the recommended timeout, up to `max`.
+  // A trial gets this many times the recommended timeout, up to `max`. While the curve doesn't
+  // reach the target, trials also climb by this factor each time that one times out.
   trial_factor: Int = 2,
 
   // The curve is built from this many of a kind's latest calls.

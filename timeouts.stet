@@ -50,16 +50,18 @@ pub fn Timeouts.new(policy: Policy) -> Timeouts fails PolicyError {
 // Returns the timeout for a call that's about to be made, which now and then is a longer trial.
 // Ask once for each call, since the trials' share is a share of these grants.
 pub fn Timeouts.grant(edit self, kind: Str) -> Grant {
+  spec recommended = (old self).recommend(kind)
   claim @policy.min <= result.timeout <= @policy.max
-  claim result.status == (old self).recommend(kind).status
+  claim result.status == recommended.status
   claim if result.is_trial {
-    result.timeout > (old self).recommend(kind).timeout
-      and learner.is_trial_length(result.timeout, (old self).recommend(kind).timeout, @policy)
+    result.timeout > recommended.timeout
+      and learner.is_trial_length(result.timeout, recommended, @longest_cutoff(kind), @policy)
   } else {
-    result.timeout == (old self).recommend(kind).timeout
+    result.timeout == recommended.timeout
   }
 
-  claim @recommend(kind) == (old self).recommend(kind)
+  claim @recommend(kind) == recommended
+  claim @longest_cutoff(kind) == (old self).longest_cutoff(kind)
   claim @history(kind) == (old self).history(kind)
   claim @latest_trial(kind)
     == if result.is_trial { result.timeout } else { (old self).latest_trial(kind) }
@@ -88,7 +90,16 @@ pub fn Timeouts.report(edit self, kind: Str, outcome: Outcome, elapsed: Duration
 
   spec previous = (old self).recommend(kind).timeout
   claim if succeeds {
-    learner.follows(@recommend(kind), previous, @latest_trial(kind), @history(kind), @policy)
+    learner.follows(@recommend(kind), previous, @history(kind), @policy)
+  }
+
+  claim if succeeds {
+    @longest_cutoff(kind) == learner.cutoff_after(
+      Call { outcome, elapsed },
+      @recommend(kind).status,
+      (old self).longest_cutoff(kind),
+      @latest_trial(kind),
+    )
   }
 
   claim @credit(kind) == (old self).credit(kind)
@@ -161,6 +172,11 @@ internal spec fn Timeouts.credit(self, kind: Str) -> Int {
 // The length of a kind's latest trial, or 0s if it has had none.
 internal spec fn Timeouts.latest_trial(self, kind: Str) -> Duration {
   if @learners.get(kind) is some(found) { found.latest_trial } else { 0s }
+}
+
+// The wait that a kind's trials climb from, or 0s if there's none.
+internal spec fn Timeouts.longest_cutoff(self, kind: Str) -> Duration {
+  if @learners.get(kind) is some(found) { found.longest_cutoff } else { 0s }
 }
 
 spec fn changes_only(kind: Str, before: Timeouts, after: Timeouts) -> Bool {

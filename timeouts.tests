@@ -43,6 +43,9 @@ data Plain {
   grants: Int = 0,
   trials: Int = 0,
   latest_trial: Duration = 0s,
+
+  // What each wait counted for, of those that were cut off since the kind was last on target.
+  cutoffs: List<Duration> = [],
 }
 
 fn Plain.new(policy: Policy) -> Plain {
@@ -51,12 +54,7 @@ fn Plain.new(policy: Policy) -> Plain {
   }
 }
 
-fn plain_answer(
-  calls: [Call],
-  policy: Policy,
-  previous: Duration,
-  latest_trial: Duration,
-) -> Recommendation {
+fn plain_answer(calls: [Call], policy: Policy, previous: Duration) -> Recommendation {
   latest = calls.last_items(policy.window)
   if latest.size - latest.count(call => call.outcome is :canceled) < policy.min_calls {
     return Recommendation { timeout: previous, status: :too_few_calls }
@@ -72,12 +70,20 @@ fn plain_answer(
       var timeout = previous
       for call in latest {
         if call.outcome is :finished { timeout = max(timeout, min(call.elapsed + 1us, policy.max)) }
-        timeout = max(timeout, min(call.elapsed, latest_trial))
       }
 
       Recommendation { timeout, status: :not_reached }
     }
   }
+}
+
+fn Plain.trial(self, policy: Policy) -> Duration {
+  var longest = @answer.timeout
+  if @answer.status is :not_reached {
+    for wait in @cutoffs { longest = max(longest, wait) }
+  }
+
+  min(longest * policy.trial_factor, policy.max)
 }
 
 // Takes the steps in both the package and the model, and compares them.
@@ -95,15 +101,17 @@ fn compare(policy: Policy, steps: [Step]) {
         }
 
         expect past.trials * 1_000_000 <= past.grants * policy.trial_share.units
-        factor = if grant.is_trial { policy.trial_factor } else { 1 }
-        expect grant.timeout == min(past.answer.timeout * factor, policy.max)
+        expect grant.timeout
+          == if grant.is_trial { past.trial(policy) } else { past.answer.timeout }
         expect grant.status == past.answer.status
       }
       :tell(kind, outcome, millis) => {
         edit past = plain[Int(kind)]
         timeouts.report(kind.name, outcome, millis * 1ms)
         past.calls.push(Call { outcome, elapsed: millis * 1ms })
-        past.answer = plain_answer(past.calls, policy, past.answer.timeout, past.latest_trial)
+        past.answer = plain_answer(past.calls, policy, past.answer.timeout)
+        if outcome is not :finished { past.cutoffs.push(min(millis * 1ms, past.latest_trial)) }
+        if past.answer.status is :on_target { past.cutoffs.clear() }
       }
       :drop(kind) => {
         timeouts.forget(kind.name)
@@ -205,7 +213,7 @@ test "it agrees with the model at the default window" {
 
       // The model is slow, so it only looks now and then, and as the window first overflows.
       if calls.size % 199 == 0 or (calls.size - policy.window).abs() <= 1 {
-        expect timeouts.recommend("search") == plain_answer(calls, policy, previous, 0s)
+        expect timeouts.recommend("search") == plain_answer(calls, policy, previous)
         model.expect_curve(timeouts.curve("search"), calls.last_items(policy.window))
       }
     }

@@ -8,14 +8,17 @@ test "a call that fails because it was cut off is still reported" {
   }
 }
 
-test "the demo's timeout goes to max while the service hangs, and comes back" {
+// Reads the timeout, in milliseconds, from one of the demo's lines.
+fn millis_in(line: Str) -> Int? { (try line.cut_text("timeout ").1).cut('m').0.to_int() }
+
+test "the demo's timeout stays with the slow calls while the service hangs, and comes back" {
   var stdout = FakeStdout.new()
   code = with Console = edit stdout, Log = FakeLog.new() { main() }
   expect code == 0
   printed = stdout.out.utf8_lossy()
   lines = printed.lines()
   expect lines.size == 4
-  expect lines[2].ends_with("timeout 200ms (the curve doesn't reach the target)")
-  (_, after) = lines[3].cut_text("timeout ")
-  expect after is some(rest) and rest.cut('m').0.to_int() is some(millis) and 15 <= millis <= 42
+  expect lines[2].ends_with("(the curve doesn't reach the target)")
+  expect millis_in(lines[2]) is some(hanging) and 68 <= hanging <= 80
+  expect millis_in(lines[3]) is some(recovered) and 15 <= recovered <= 42
 }

@@ -71,10 +71,10 @@ test "trials find slow calls that come at a fixed interval" {
   expect timeouts.recommend("op") == Recommendation { timeout: 300.001ms, status: :on_target }
 }
 
-test "a service that hangs takes the timeout to max, and never meets the target" {
+test "a service that hangs leaves the timeout where it was, and never meets the target" {
   var timeouts = Timeouts.new(Policy { ..policy, initial: 50ms })
   for _ in 0..500 { call(edit timeouts, 24h) }
-  expect timeouts.recommend("op") == Recommendation { timeout: 60s, status: :not_reached }
+  expect timeouts.recommend("op") == Recommendation { timeout: 50ms, status: :not_reached }
 }
 
 test "callers who all give up early don't shrink the timeout" {

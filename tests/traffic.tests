@@ -107,14 +107,15 @@ test "it follows a service that slows down tenfold and then recovers" {
 }
 
 test "calls that hung, and are reported after the service recovers, only delay the recovery" {
-  var traffic = Traffic { timeouts: Timeouts.new(Policy { ..policy, initial: 50ms }), gap: 500ms }
+  initial = each(50ms, policy.max)
+  var traffic = Traffic { timeouts: Timeouts.new(Policy { ..policy, initial }), gap: 500ms }
   for _ in 0..1000 { traffic.call(24h, 1ms) }
-  expect traffic.recommended() == Recommendation { timeout: 60s, status: :not_reached }
+  expect traffic.recommended() == Recommendation { timeout: initial, status: :not_reached }
 
-  // The hung calls keep being reported for a minute, which is 120 calls, and each is over max.
+  // Hung calls that got max keep being reported for a minute, which is 120 calls.
   for _ in 0..120 + policy.window {
     traffic.call(30ms, 1ms)
-    expect traffic.recommended() == Recommendation { timeout: 60s, status: :not_reached }
+    expect traffic.recommended() == Recommendation { timeout: initial, status: :not_reached }
       or traffic.recommended() == Recommendation { timeout: 31.001ms, status: :on_target }
   }
 
