@@ -95,6 +95,7 @@ Each of these holds for any policy that's accepted, and any calls, reported in a
 - From the start, the grants that are longer than the recommended timeout never exceed `trial_share` of a kind's grants. Any later stretch has fewer than two beyond its share.
 - However many calls hang, at most `trial_share` of a kind's grants are both longer than `initial` and more than 1 µs past every call that had finished.
 - Trials do come. While a kind's timeout is below `max` and it isn't forgotten, any stretch is fewer than two short of its share.
+- While a kind stays `:not_reached`, once its latest trial is reported as timed out at its timeout or later, the next trial is longer or is `max`, whatever the window.
 - Nothing done to one kind changes another, and a refused report changes nothing.
 - A policy is refused only if it breaks a rule that a `PolicyError` names, and is always refused if it does.
 - The demo's `timed_search` reports every call that it's granted, even one that fails.

@@ -157,3 +157,38 @@ pub fn reach_from_start(policy: Policy, steps: [Step], kind: Str) -> Reach {
 
   Reach { highest_rise, longest_finish, grants, speculative }
 }
+
+// Trials keep climbing, whatever the window. This reports that a kind's latest trial timed out,
+// takes the steps, and returns the kind's next trial. It's none if there's no such trial, or the
+// kind didn't stay `:not_reached` until then.
+pub fn trial_after_timeout(
+  edit timeouts: Timeouts,
+  elapsed: Duration,
+  steps: [Step],
+  kind: Str,
+) -> Duration? {
+  spec latest = (old timeouts).latest_trial(kind)
+  claim fails == (elapsed < 0s)
+  claim if succeeds and elapsed >= latest and result is some(next) {
+    next > latest or next == timeouts.policy.max
+  }
+
+  timeouts.report(kind, :timed_out, elapsed)
+  for step in steps {
+    invariant if elapsed >= latest and timeouts.recommend(kind).status is :not_reached {
+      timeouts.longest_cutoff(kind) >= latest
+    }
+
+    if timeouts.recommend(kind).status is not :not_reached { return none }
+    match step {
+      :grant(name) => {
+        grant = timeouts.grant(name)
+        if name == kind and grant.is_trial { return grant.timeout }
+      }
+      :report(name, outcome, ran) => timeouts.report(name, outcome, ran) catch _ {}
+      :forget(name) => timeouts.forget(name)
+    }
+  }
+
+  none
+}

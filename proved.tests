@@ -1,5 +1,4 @@
-// The laws are about what `tally` and `reach_from_start` measure, so they'd say nothing if those
-// measured wrongly.
+// The laws are about what their functions measure, so they'd say nothing if those measured wrongly.
 
 const policy = Policy { min: 10ms, max: 1s, initial: 50ms, trial_share: 0.25, min_calls: 1 }
 
@@ -28,4 +27,18 @@ test "a reach has one kind's highest rise, longest finish and speculative grants
 
   expect reach_from_start(policy, steps, "read")
     == Reach { highest_rise: 70.001ms, longest_finish: 70ms, grants: 5, speculative: 1 }
+}
+
+test "the trial after a timeout is the kind's next, so long as it stays short of the target" {
+  (between, next) = each<(Step, Duration?)>(
+    (Step.report("read", :timed_out, 50ms), some(200ms)),
+    (Step.forget("write"), some(200ms)),
+    (Step.report("read", :finished, 300ms), none),
+    (Step.forget("read"), none),
+  )
+
+  var timeouts = Timeouts.new(Policy { ..policy, window: 1 })
+  expect tally(edit timeouts, grants_of("read", 4), "read").long == 1
+  steps = grants_of("write", 8) + [between] + grants_of("read", 20)
+  expect trial_after_timeout(edit timeouts, 100ms, steps, "read") == next
 }
