@@ -98,7 +98,7 @@ Each of these holds for any policy that's accepted, and any calls, reported in a
 - While a kind stays `:not_reached`, once its latest trial is reported as timed out at its timeout or later, the next trial is longer or is `max`, whatever the window.
 - Nothing done to one kind changes another, and a refused report changes nothing.
 - A policy is refused only if it breaks a rule that a `PolicyError` names, and is always refused if it does.
-- The demo's `timed_search` reports every call that it's granted, even one that fails.
+- The demo's `timed_search` reports every call that it's granted, even one that fails. The example above never ends with a grant that has no report after it. test/readme.sh proves that, and also runs the example and counts its reports.
 
 The proofs are about the calls as they're reported. They can't tell whether you report every call, or time it correctly, or whether the curve predicts your next calls. They assume the claims of Stet's own libraries.
 
