@@ -1,24 +1,13 @@
 # Notes
 
 ## Open questions about the spec
-- **Is one finished call enough to be on target?** By the textbook's curve, the longest call speaks
-  for all that were cut off before it. So 999 calls that timed out at 50 ms, and one trial that
-  finished at 60 ms, give `:on_target`, until later calls show otherwise. The alternative is to ask
-  for some number of calls at risk at that time, which would be slower to learn from trials.
-- **Should calls in flight count?** The spec only has calls that ended. In a burst the fast ones
-  are reported first, so the timeout dips until the slow ones are: 100 calls of 1 to 100 ms that
-  start together give 18 ms on the way to 90 ms. With the defaults, a new kind that gets 10,000
-  such calls a second finishes 82% of its first 1,000, and 99% after that. Counting them would need
-  a clock, and an id for each call.
-- **Should canceled calls take places in the window?** They do, and don't count toward `min_calls`.
-  So with the defaults, a kind whose calls are 95% canceled stays at `:too_few_calls` and never
-  learns, even if most of the others time out. So does one with 10% canceled, if `window` equals
-  `min_calls`. The alternative is a window of calls that weren't canceled, with the canceled ones
-  kept beside them, which would need a second limit on memory.
-- **A share of what?** We take it to be a share of the timeouts granted for one kind of operation,
-  and not of the time spent waiting. No kind can spend another's share.
-- **How long does the past count?** The spec doesn't say. A service changes, so only each kind's
-  latest calls count, and the user chooses how many.
+None. The owner has decided these, and README.md gives their limits:
+- In an outage, only trials wait longer.
+- One finished call can be enough to be on target, as in the textbook's curve.
+- A call counts only once it's reported.
+- Canceled calls take places in the window, and don't count toward `min_calls`.
+- The share of trials is a share of each kind's grants.
+- Only a window of each kind's latest calls counts.
 
 ## Rules that must always hold
 1. A call that timed out or was canceled is never counted as finishing at its cutoff.
@@ -38,6 +27,8 @@
 
 ## Other rules that a user would notice
 - Trials come at uneven intervals, and the same calls always get the same ones.
+- A report doesn't say which grant it's for, so trials climb from the times that are reported. A
+  trial that's reported as timed out before its timeout counts only for that shorter wait.
 - A trial's `status` is that of the recommended timeout, and not of the longer one.
 - The curve takes a reported time as it is, even if it's above `max` or no timeout was granted
   for it.
