@@ -46,6 +46,7 @@ demo/main.stet shares one `Timeouts` among several tasks, and follows a service 
 | `report(kind, outcome, elapsed)` | Learns from a call that ended. It fails only if `elapsed` is negative. |
 | `recommend(kind)` | Returns `{ timeout, status }`, and never a trial. |
 | `curve(kind)` | Returns the curve's points, with the estimated share completed at each. |
+| `kinds()` | Lists the kinds that are held, in the order of their UTF-8 bytes. A kind is held from its first grant or accepted report. |
 | `forget(kind)` | Frees a kind's history. Kinds are kept until then, so don't name them from outside input. |
 
 The package reads no clock and runs no calls itself. Most calls fail when they're cut off, so catch the failure and report the call before you pass it on. If a call ends in some other error, you decide whether that's an answer (`:finished`) or a wait that was cut off (`:canceled`). For kinds that need different bounds, make one `Timeouts` for each policy.

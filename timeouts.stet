@@ -65,7 +65,7 @@ pub fn Timeouts.grant(edit self, kind: Str) -> Grant {
   claim @history(kind) == (old self).history(kind)
   claim @latest_trial(kind)
     == if result.is_trial { result.timeout } else { (old self).latest_trial(kind) }
-  claim changes_only(kind, old self, self)
+  claim @holds(kind) and changes_only(kind, old self, self)
 
   // Each grant earns its share of a trial, and only loses it at max.
   spec earned = (old self).credit(kind) + old @policy.trial_share.units
@@ -83,7 +83,7 @@ pub fn Timeouts.report(edit self, kind: Str, outcome: Outcome, elapsed: Duration
     fails NegativeElapsed {
   spec all = (old self).history(kind) + [Call { outcome, elapsed }]
   claim fails == (elapsed < 0s)
-  claim if fails { identical(self, old self) }
+  claim if fails { identical(self, old self) } else { @holds(kind) }
   claim if succeeds {
     @history(kind) == if all.size > @policy.window { all[1..] } else { all }
   }
@@ -144,15 +144,26 @@ pub fn Timeouts.curve(self, kind: Str) -> List<Point> {
   curve.points(found.window.sorted)
 }
 
+// Returns the kinds that are held, in the order of their UTF-8 bytes. A kind is held from its first
+// grant or accepted report until it's forgotten.
+pub fn Timeouts.kinds(self) -> List<Text> {
+  claim every kind: Text { result.has(kind) == @holds(kind) }
+  claim every i in 1..result.size { result[i - 1].bytes < result[i].bytes }
+
+  @learners.keys().sorted()
+}
+
 // Frees all that's kept for a kind, which then starts again as a new one.
 pub fn Timeouts.forget(edit self, kind: Str) {
-  claim not @learners.has(kind)
+  claim not @holds(kind)
   claim changes_only(kind, old self, self)
 
   _ = @learners.swap_remove(kind)
 }
 
 // The claims are written in terms of these definitions, which are never compiled.
+
+internal spec fn Timeouts.holds(self, kind: Str) -> Bool { @learners.has(kind) }
 
 // The calls in a kind's window, oldest first.
 internal spec fn Timeouts.history(self, kind: Str) -> [Call] {

@@ -26,6 +26,30 @@ test "a kind that's forgotten starts again" {
   expect timeouts.learners.is_empty()
 }
 
+test "a kind is listed from its first grant or accepted report until it's forgotten" {
+  var timeouts = Timeouts.new(eager)
+  _ = timeouts.recommend("asked")
+  _ = timeouts.curve("asked")
+  expect timeouts.report("bad", :finished, -1ms) fails NegativeElapsed { .. }
+  expect timeouts.kinds().is_empty()
+
+  timeouts.report("reported", :canceled, 0s)
+  _ = timeouts.grant("granted")
+  expect timeouts.kinds() == ["granted", "reported"]
+  for kind in timeouts.kinds() { timeouts.forget(kind) }
+
+  expect timeouts.kinds().is_empty()
+}
+
+test "kinds are listed in the order of their UTF-8 bytes" {
+  // UTF-16 would put the last two the other way around.
+  names: List<Text> = ["", "Z", "a", "a\u{0}", "a\nb", "a b", "é", "\u{ffff}", "\u{10000}"]
+  var timeouts = Timeouts.new(eager)
+  for name in names.reversed() { _ = timeouts.grant(name) }
+
+  expect timeouts.kinds() == names
+}
+
 test "a negative time is refused, and isn't learned from" {
   var timeouts = Timeouts.new(eager)
   expect timeouts.report("read", :finished, -1ms) fails NegativeElapsed { elapsed: -1ms }
