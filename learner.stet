@@ -3,6 +3,7 @@
 import ./calls { Call, is_in_order }
 import ./curve { is_first_to_reach, million, time_to_reach }
 import ./policy { Policy }
+import ./snapshot { SavedKind }
 import ./trials { TrialBudget }
 import ./window { Window }
 
@@ -64,6 +65,31 @@ pub fn first_recommendation(policy: Policy) -> Recommendation {
   claim result.timeout == if policy.initial is some(initial) { initial } else { policy.max }
 
   Recommendation { timeout: policy.initial else policy.max, status: :too_few_calls }
+}
+
+pub fn Learner.saved(self) -> SavedKind {
+  SavedKind {
+    calls: (copy @window.arrivals).into_list(),
+    timeout: @recommendation.timeout,
+    trials: @trials,
+    latest_trial: @latest_trial,
+    longest_cutoff: @longest_cutoff,
+  }
+}
+
+pub fn Learner.restore(policy: Policy, saved: SavedKind) -> Learner {
+  proved require policy.problem() is none
+
+  window = Window.of(saved.calls.last_items(policy.window))
+  previous = saved.timeout.clamp(policy.min, policy.max)
+  Learner {
+    policy,
+    window,
+    recommendation: recommend(window.sorted, policy, previous),
+    trials: saved.trials,
+    latest_trial: saved.latest_trial,
+    longest_cutoff: saved.longest_cutoff,
+  }
 }
 
 pub fn Learner.grant(edit self) -> Grant {

@@ -12,10 +12,13 @@ pub module
 
 must only panic explicitly
 
+import bytes
 import ./calls { Call }
 import ./curve
+import ./envelope
 import ./learner { Learner, first_recommendation }
 import ./policy as settings
+import ./snapshot { SavedKind, Snapshot }
 
 pub type Grant = learner.Grant
 pub type Outcome = calls.Outcome
@@ -24,6 +27,7 @@ pub type Policy = settings.Policy
 pub type PolicyError = settings.PolicyError
 pub type Rate = curve.Rate
 pub type Recommendation = learner.Recommendation
+pub type SaveError = envelope.SaveError
 pub type Status = learner.Status
 
 // The timeouts of any number of kinds of operation, which share a policy and nothing else.
@@ -159,6 +163,26 @@ pub fn Timeouts.forget(edit self, kind: Str) {
   claim changes_only(kind, old self, self)
 
   _ = @learners.swap_remove(kind)
+}
+
+// Returns all that's been learned about every kind, as bytes to store and pass to `restore`.
+pub fn Timeouts.save(self) -> List<u8> {
+  var kinds = Map<Text, SavedKind>()
+  for kind, each_learner in @learners { kinds[kind] = each_learner.saved() }
+
+  first_timeout = first_recommendation(@policy).timeout
+  envelope.seal(bytes.encode(Snapshot { first_timeout, kinds }))
+}
+
+// Returns timeouts that go on from a save. The policy is checked first, as it is by `new`.
+pub fn Timeouts.restore(policy: Policy, save: [u8]) -> Timeouts fails PolicyError | SaveError {
+  if policy.problem() is some(problem) { fail problem }
+  saved = bytes.try_decode<Snapshot>(envelope.unseal(save)) else fail SaveError.damaged
+
+  var learners = Map<Text, Learner>()
+  for kind, saved_kind in saved.kinds { learners[kind] = Learner.restore(policy, saved_kind) }
+
+  Timeouts { policy, learners }
 }
 
 // The claims are written in terms of these definitions, which are never compiled.

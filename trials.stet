@@ -2,6 +2,7 @@
 //
 // Each call earns its share of a trial, and a trial is only granted once it's been earned in full.
 
+import bytes { Bytes }
 import ./curve { Rate, million }
 
 // Each trial is held back by a different part of the gap between two. If trials came at a fixed
@@ -12,6 +13,8 @@ const delay_step = 618_033
 // Both fields are in millionths of a trial.
 pub type TrialBudget { pub readonly credit: Int, delay: Int }
   where 0 <= credit < 2 * million and 0 <= delay < million
+
+pub TrialBudget is Bytes
 
 pub fn TrialBudget.new() -> TrialBudget {
   claim result.credit == 0

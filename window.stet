@@ -15,6 +15,16 @@ pub fn Window.new() -> Window {
   Window {}
 }
 
+// Returns a window that holds these calls, which are oldest first. One sort is far faster than
+// adding them one at a time.
+pub fn Window.of(calls: [Call]) -> Window {
+  claim result.arrivals.items() == calls
+
+  var sorted = copy calls
+  sorted.sort_with((a, b) => a.sorts_before(b))
+  Window { arrivals: Deque.of(copy calls), sorted }
+}
+
 // Adds a call, and forgets the oldest one if there would be more than `capacity`.
 pub fn Window.add(edit self, call: Call, capacity: Int) {
   spec all = old @arrivals.items() + [call]

@@ -13,6 +13,7 @@ test "it holds just the latest calls, in order" (
     window.add(call, capacity)
     latest = calls[..at + 1].last_items(capacity)
     expect window.sorted == latest.sorted_by(place)
+    expect Window.of(latest) == window
   }
 }
 

@@ -1,0 +1,122 @@
+// What a save and a restore keep. A call that times out is granted first, and is reported at
+// exactly its timeout before the next is granted.
+
+import timeouts { Grant, Outcome, Policy, PolicyError, Recommendation, SaveError, Timeouts }
+
+const policy = Policy { min: 10ms, max: 60s, initial: 50ms }
+
+fn restart(edit timeouts: Timeouts) {
+  timeouts = Timeouts.restore(timeouts.policy, timeouts.save())
+}
+
+fn report_many(edit timeouts: Timeouts, kind: Str, count: Size, outcome: Outcome, ran: Duration) {
+  for _ in 0..count { timeouts.report(kind, outcome, ran) }
+}
+
+fn time_out(edit timeouts: Timeouts, count: Size) -> List<Grant> {
+  var grants = List<Grant>()
+  for _ in 0..count {
+    grant = timeouts.grant("op")
+    timeouts.report("op", :timed_out, grant.timeout)
+    grants.push(grant)
+  }
+
+  grants
+}
+
+// The slowest call is the oldest, so the timeout shows which calls have left the window.
+fn getting_faster() -> Timeouts {
+  var timeouts = Timeouts.new(policy)
+  for millis in reverse 1..1001 { timeouts.report("op", :finished, millis * 1ms) }
+
+  timeouts
+}
+
+test "a restored kind has the same curve, and its oldest calls leave first" {
+  original = getting_faster()
+  var restored = Timeouts.restore(policy, original.save())
+  expect restored.curve("op") == original.curve("op")
+  expect restored.recommend("op") == Recommendation { timeout: 990.001ms, status: :on_target }
+
+  report_many(edit restored, "op", 500, :finished, 5ms)
+  expect restored.recommend("op") == Recommendation { timeout: 490.001ms, status: :on_target }
+}
+
+test "trials fall due and climb as ever, with a restart after every grant and every report" {
+  (window, min_calls, at_first, at_max) = each((1000, 100, 4, 86), (5, 5, 1, 89))
+  var timeouts = Timeouts.new(Policy { ..policy, window, min_calls }), grants = List<Grant>()
+  for _ in 0..2000 {
+    grant = timeouts.grant("op")
+    restart(edit timeouts)
+    timeouts.report("op", :timed_out, grant.timeout)
+    restart(edit timeouts)
+    grants.push(grant)
+  }
+
+  var unbroken = Timeouts.new(timeouts.policy)
+  expect grants == time_out(edit unbroken, 2000)
+  expect grants.all(grant => grant.is_trial or grant.timeout == 50ms)
+
+  climb = [200ms, 400ms, 800ms, 1.6s, 3.2s, 6.4s, 12.8s, 25.6s, 51.2s]
+  expect grants.filter(grant => grant.is_trial).map(grant => grant.timeout)
+    == List.filled(at_first, 100ms) + climb + List.filled(at_max, 60s)
+}
+
+fn oddly_named() -> Timeouts {
+  var timeouts = Timeouts.new(policy)
+  report_many(edit timeouts, "Z", 50, :canceled, 5ms)
+  report_many(edit timeouts, "Z", 99, :finished, 20ms)
+  for kind in ["é", "a b", "", "a\nb"] { _ = timeouts.grant(kind) }
+
+  timeouts.report("old", :finished, 20ms)
+  timeouts.forget("old")
+  _ = timeouts.recommend("asked")
+  _ = timeouts.curve("asked")
+  expect timeouts.report("bad", :finished, -1ms) fails _
+  timeouts
+}
+
+test "a restore holds the same kinds, even those that haven't learned anything yet" {
+  var timeouts = oddly_named()
+  expect timeouts.kinds() == ["", "Z", "a\nb", "a b", "é"]
+  restart(edit timeouts)
+  expect timeouts.kinds() == ["", "Z", "a\nb", "a b", "é"]
+  expect timeouts.recommend("Z") == Recommendation { timeout: 50ms, status: :too_few_calls }
+
+  timeouts.report("Z", :finished, 20ms)
+  expect timeouts.recommend("Z") == Recommendation { timeout: 20.001ms, status: :on_target }
+}
+
+test "a set with no kinds saves and restores" {
+  expect Timeouts.restore(policy, Timeouts.new(policy).save()).kinds().is_empty()
+}
+
+test "any name and any time can be saved" (kind: Text, outcome: Outcome, elapsed: Duration) {
+  var original = Timeouts.new(Policy { min: 1us, max: forever, min_calls: 1 })
+  original.report(kind, outcome, elapsed.abs())
+  restored = Timeouts.restore(original.policy, original.save())
+  expect restored.kinds() == [kind]
+  expect restored.recommend(kind) == original.recommend(kind)
+  expect restored.curve(kind) == original.curve(kind)
+}
+
+test "a save that's cut short, has a byte added or has a byte changed is refused" {
+  save = oddly_named().save()
+  for size in 0..save.size {
+    expect Timeouts.restore(policy, save[..size]) fails SaveError.damaged
+  }
+
+  expect Timeouts.restore(policy, save + [0]) fails SaveError.damaged
+  for at in 0..save.size {
+    for flipped in 1..=255 {
+      var changed = copy save
+      changed[at] ^= u8(flipped)
+      expect Timeouts.restore(policy, changed) fails SaveError(_)
+    }
+  }
+}
+
+test "a bad policy is refused before the save is looked at" {
+  save = each(oddly_named().save(), [])
+  expect Timeouts.restore(Policy { ..policy, min: 0s }, save) fails PolicyError.min
+}
