@@ -3,7 +3,7 @@
 import ./calls { Call, is_in_order }
 import ./curve { is_first_to_reach, million, time_to_reach }
 import ./policy { Policy }
-import ./snapshot { SavedKind }
+import ./snapshot { SavedKind, SavedPolicy }
 import ./trials { TrialBudget }
 import ./window { Window }
 
@@ -77,18 +77,27 @@ pub fn Learner.saved(self) -> SavedKind {
   }
 }
 
-pub fn Learner.restore(policy: Policy, saved: SavedKind) -> Learner {
+// Goes on from what was saved under the policy `before`, which may differ from this one.
+pub fn Learner.restore(policy: Policy, saved: SavedKind, before: SavedPolicy) -> Learner {
   proved require policy.problem() is none
 
   window = Window.of(saved.calls.last_items(policy.window))
-  previous = saved.timeout.clamp(policy.min, policy.max)
+
+  // A kind that's still at its first timeout takes the new one, so `initial` can free it from max.
+  previous = if saved.timeout == before.first_timeout {
+    first_recommendation(policy).timeout
+  } else {
+    saved.timeout.clamp(policy.min, policy.max)
+  }
+
+  recommendation = recommend(window.sorted, policy, previous)
   Learner {
     policy,
     window,
-    recommendation: recommend(window.sorted, policy, previous),
-    trials: saved.trials,
+    recommendation,
+    trials: if policy.trial_share == before.trial_share { saved.trials } else { TrialBudget.new() },
     latest_trial: saved.latest_trial,
-    longest_cutoff: saved.longest_cutoff,
+    longest_cutoff: if recommendation.status is :on_target { 0s } else { saved.longest_cutoff },
   }
 }
 

@@ -3,14 +3,15 @@
 
 import bytes { Bytes }
 import ./calls { Call }
+import ./curve { Rate }
 import ./trials { TrialBudget }
 
-pub data Snapshot is Bytes {
-  first_timeout: Duration,  // What a new kind started at.
-  kinds: Map<Text, SavedKind>,
-}
+pub data Snapshot is Bytes { policy: SavedPolicy, kinds: Map<Text, SavedKind> }
   // A timeout can't have moved without a call.
-  where every _, kind in kinds { kind.calls.size > 0 or kind.timeout == first_timeout }
+  where every _, kind in kinds { kind.calls.size > 0 or kind.timeout == policy.first_timeout }
+
+// All that a restore has to know of the policy that a save was made under.
+pub data SavedPolicy { first_timeout: Duration, trial_share: Rate }
 
 // The status isn't saved. It's worked out again from the calls, so no bytes can make it untrue.
 pub data SavedKind {

@@ -18,7 +18,7 @@ import ./curve
 import ./envelope
 import ./learner { Learner, first_recommendation }
 import ./policy as settings
-import ./snapshot { SavedKind, Snapshot }
+import ./snapshot { SavedKind, SavedPolicy, Snapshot }
 
 pub type Grant = learner.Grant
 pub type Outcome = calls.Outcome
@@ -171,16 +171,20 @@ pub fn Timeouts.save(self) -> List<u8> {
   for kind, each_learner in @learners { kinds[kind] = each_learner.saved() }
 
   first_timeout = first_recommendation(@policy).timeout
-  envelope.seal(bytes.encode(Snapshot { first_timeout, kinds }))
+  policy = SavedPolicy { first_timeout, trial_share: @policy.trial_share }
+  envelope.seal(bytes.encode(Snapshot { policy, kinds }))
 }
 
-// Returns timeouts that go on from a save. The policy is checked first, as it is by `new`.
+// Returns timeouts that go on from a save. The policy is checked first, as it is by `new`. It
+// needn't be the one that the save was made under, and applies at once.
 pub fn Timeouts.restore(policy: Policy, save: [u8]) -> Timeouts fails PolicyError | SaveError {
   if policy.problem() is some(problem) { fail problem }
   saved = bytes.try_decode<Snapshot>(envelope.unseal(save)) else fail SaveError.damaged
 
   var learners = Map<Text, Learner>()
-  for kind, saved_kind in saved.kinds { learners[kind] = Learner.restore(policy, saved_kind) }
+  for kind, saved_kind in saved.kinds {
+    learners[kind] = Learner.restore(policy, saved_kind, saved.policy)
+  }
 
   Timeouts { policy, learners }
 }

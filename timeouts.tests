@@ -1,5 +1,6 @@
 import random { Rng }
 import ./model { Millis, Percent, rate_of }
+import ./trials { TrialBudget }
 
 const eager = Policy { min: 10ms, max: 1s, target: 0.9, trial_share: 0.5, min_calls: 1 }
 
@@ -58,14 +59,22 @@ test "a negative time is refused, and isn't learned from" {
 }
 
 type Kind = search | upload
-type Step = ask(Kind) | tell(Kind, Outcome, Millis) | drop(Kind)
+type Step = ask(Kind) | tell(Kind, Outcome, Millis) | drop(Kind) | restart | deploy(Seed)
+
+// Picks the policy that a deploy restores under.
+type Seed = Int
 
 // All that has happened to one kind.
 data Plain {
   answer: Recommendation,
+  is_held: Bool = false,
   calls: List<Call> = [],
+
+  // These count from when the trial share was last changed.
   grants: Int = 0,
   trials: Int = 0,
+  schedule: TrialBudget = TrialBudget.new(),  // It's the package's own, but is never saved.
+
   latest_trial: Duration = 0s,
 
   // What each wait counted for, of those that were cut off since the kind was last on target.
@@ -110,15 +119,32 @@ fn Plain.trial(self, policy: Policy) -> Duration {
   min(longest * policy.trial_factor, policy.max)
 }
 
+fn Plain.change_policy(edit self, before: Policy, after: Policy) {
+  @calls = copy @calls.last_items(min(before.window, after.window))
+  var previous = min(max(@answer.timeout, after.min), after.max)
+  if @answer.timeout == (before.initial else before.max) { previous = after.initial else after.max }
+  @answer = plain_answer(@calls, after, previous)
+  if @answer.status is :on_target { @cutoffs.clear() }
+  if after.trial_share != before.trial_share {
+    @grants = 0
+    @trials = 0
+    @schedule = TrialBudget.new()
+  }
+}
+
 // Takes the steps in both the package and the model, and compares them.
-fn compare(policy: Policy, steps: [Step]) {
+fn compare(first_policy: Policy, steps: [Step]) {
+  var policy = first_policy
   var timeouts = Timeouts.new(policy), plain = [Plain.new(policy), Plain.new(policy)]
   for step in steps {
     match step {
       :ask(kind) => {
         edit past = plain[Int(kind)]
         grant = timeouts.grant(kind.name)
+        past.is_held = true
         past.grants += 1
+        is_due = past.schedule.next_is_trial(policy.trial_share)
+        expect grant.is_trial == (is_due and past.answer.timeout < policy.max)
         if grant.is_trial {
           past.trials += 1
           past.latest_trial = grant.timeout
@@ -132,6 +158,7 @@ fn compare(policy: Policy, steps: [Step]) {
       :tell(kind, outcome, millis) => {
         edit past = plain[Int(kind)]
         timeouts.report(kind.name, outcome, millis * 1ms)
+        past.is_held = true
         past.calls.push(Call { outcome, elapsed: millis * 1ms })
         past.answer = plain_answer(past.calls, policy, past.answer.timeout)
         if outcome is not :finished { past.cutoffs.push(min(millis * 1ms, past.latest_trial)) }
@@ -141,8 +168,17 @@ fn compare(policy: Policy, steps: [Step]) {
         timeouts.forget(kind.name)
         plain[Int(kind)] = Plain.new(policy)
       }
+      :restart => timeouts = Timeouts.restore(policy, timeouts.save())
+      :deploy(seed) => {
+        changed = changed_policy(policy, seed)
+        timeouts = Timeouts.restore(changed, timeouts.save())
+        for edit past in plain { past.change_policy(policy, changed) }
+        policy = changed
+      }
     }
 
+    expect timeouts.kinds()
+      == Kind.all.filter(kind => plain[Int(kind)].is_held).map(kind => "{kind.name}")
     for kind in Kind.all {
       expect timeouts.recommend(kind.name) == plain[Int(kind)].answer
     }
@@ -186,6 +222,13 @@ fn random_policy(edit rng: Rng, window: Int) -> Policy {
   }
 }
 
+fn changed_policy(policy: Policy, seed: Seed) -> Policy {
+  var rng = random.new(seed)
+  window = 1 + rng.below(policy.window + 3)
+  changed = random_policy(edit rng, window)
+  if rng.chance(0.5) { Policy { ..changed, trial_share: policy.trial_share } } else { changed }
+}
+
 // Generated lists of steps are too short to fill a large window. These come in spells, each with
 // its own mix of outcomes, so that the status changes as the window turns over.
 fn random_steps(edit rng: Rng, spell_size: Int) -> List<Step> {
@@ -214,6 +257,21 @@ test "it agrees with the model under any policy, as the window turns over" (
   var rng = random.new(seed)
   policy = random_policy(edit rng, window)
   compare(policy, random_steps(edit rng, window))
+}
+
+test "it agrees with the model across restarts and changes of policy" (
+  window: WindowSize,
+  seed: Int,
+) {
+  var rng = random.new(seed), steps = List<Step>()
+  policy = random_policy(edit rng, window)
+  for step in random_steps(edit rng, window) {
+    steps.push(step)
+    if rng.chance(0.2) { steps.push(:restart) }
+    if rng.chance(0.05) { steps.push(:deploy(rng.below(1_000_000))) }
+  }
+
+  compare(policy, steps)
 }
 
 test "it agrees with the model at the default window" {

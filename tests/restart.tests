@@ -1,7 +1,9 @@
 // What a save and a restore keep. A call that times out is granted first, and is reported at
 // exactly its timeout before the next is granted.
 
-import timeouts { Grant, Outcome, Policy, PolicyError, Recommendation, SaveError, Timeouts }
+import timeouts {
+  Grant, Outcome, Policy, PolicyError, Rate, Recommendation, SaveError, Status, Timeouts,
+}
 
 const policy = Policy { min: 10ms, max: 60s, initial: 50ms }
 
@@ -60,6 +62,99 @@ test "trials fall due and climb as ever, with a restart after every grant and ev
   climb = [200ms, 400ms, 800ms, 1.6s, 3.2s, 6.4s, 12.8s, 25.6s, 51.2s]
   expect grants.filter(grant => grant.is_trial).map(grant => grant.timeout)
     == List.filled(at_first, 100ms) + climb + List.filled(at_max, 60s)
+}
+
+test "a changed policy applies at once" {
+  (changed, timeout, status, calls) = each<(Policy, Duration, Status, Int)>(
+    (Policy { ..policy, target: 0.9 }, 900.001ms, :on_target, 1000),
+    (Policy { ..policy, max: 500ms }, 500ms, :above_max(990ms), 1000),
+    (Policy { ..policy, window: 200 }, 198.001ms, :on_target, 200),
+    (Policy { ..policy, window: 5000, min_calls: 2000 }, 990.001ms, :too_few_calls, 1000),
+    (Policy { ..policy, min: 2s, initial: 2s }, 2s, :on_target, 1000),
+  )
+
+  restored = Timeouts.restore(changed, getting_faster().save())
+  expect restored.recommend("op") == Recommendation { timeout, status }
+  expect restored.curve("op").sum(point => point.finished + point.cut_off) == calls
+}
+
+fn grants_of(edit timeouts: Timeouts, count: Size) -> List<Grant> {
+  var grants = List<Grant>()
+  for _ in 0..count { grants.push(timeouts.grant("op")) }
+
+  grants
+}
+
+fn next_trial(edit timeouts: Timeouts) -> Duration? {
+  grants_of(edit timeouts, 40).first_where(grant => grant.is_trial)?.timeout
+}
+
+test "setting an initial timeout frees a kind that's stuck at max" {
+  var stuck = Timeouts.new(Policy { ..policy, initial: none })
+  expect time_out(edit stuck, 200).all(grant => grant.timeout == 60s)
+  restart(edit stuck)
+  expect stuck.recommend("op") == Recommendation { timeout: 60s, status: :not_reached }
+
+  var freed = Timeouts.restore(policy, stuck.save())
+  expect freed.recommend("op") == Recommendation { timeout: 50ms, status: :not_reached }
+  expect next_trial(edit freed) == 100ms
+}
+
+test "a kind that has only had grants starts at the new first timeout" {
+  (initial, timeout) = each<(Duration?, Duration)>((some(1s), 1s), (none, 60s))
+  var original = Timeouts.new(policy)
+  _ = original.grant("op")
+  expect Timeouts.restore(Policy { ..policy, initial }, original.save()).recommend("op")
+    == Recommendation { timeout, status: :too_few_calls }
+}
+
+// A kind that was healthy, and whose trials have since climbed to max in an outage.
+fn restored_in_outage(changed: Policy) -> Timeouts {
+  var original = Timeouts.new(policy)
+  for _ in 0..1000 {
+    _ = original.grant("op")
+    original.report("op", :finished, 20ms)
+  }
+
+  _ = time_out(edit original, 2000)
+  restored = Timeouts.restore(changed, original.save())
+  expect restored.recommend("op").status is :not_reached
+  restored
+}
+
+test "in an outage, a learned timeout and its trials go on within the new bounds" {
+  (changed, timeout, trial) = each(
+    (Policy { ..policy, initial: 1s }, 20.001ms, 60s),
+    (Policy { ..policy, min: 30ms, max: 5s }, 30ms, 5s),
+  )
+
+  var restored = restored_in_outage(changed)
+  expect restored.recommend("op").timeout == timeout
+  expect grants_of(edit restored, 2) == [
+    Grant { timeout, is_trial: false, status: :not_reached },
+    Grant { timeout: trial, is_trial: true, status: :not_reached },
+  ]
+}
+
+test "under another trial share, trials fall due as for a new kind" {
+  var untried = restored_in_outage(Policy { ..policy, trial_share: 0 })
+  expect grants_of(edit untried, 1000).all(grant => not grant.is_trial)
+
+  var eager = restored_in_outage(Policy { ..policy, trial_share: 0.1 })
+  expect grants_of(edit eager, 10).map(grant => grant.timeout) == List.filled(9, 20.001ms) + [60s]
+}
+
+test "trials start again from the timeout if the new policy puts a kind on target" {
+  (target, trial) = each<(Rate, Duration)>((0.5, 40.002ms), (0.99, 400ms))
+  var original = Timeouts.new(Policy { ..policy, min_calls: 1 })
+  expect time_out(edit original, 60).count(grant => grant.is_trial) == 2
+  report_many(edit original, "op", 60, :finished, 20ms)
+
+  // One more cutoff leaves it short of either target.
+  var restored = Timeouts.restore(Policy { ..original.policy, target }, original.save())
+  restored.report("op", :timed_out, 20ms)
+  expect restored.recommend("op").status is :not_reached
+  expect next_trial(edit restored) == trial
 }
 
 fn oddly_named() -> Timeouts {
