@@ -1,0 +1,59 @@
+// Saves that earlier versions wrote, which every later one has to open. Never write one again to
+// make a test pass. Add another beside it.
+
+import codec
+import timeouts { Policy, Recommendation, Timeouts }
+
+const policy = Policy {
+  min: 10ms,
+  max: 60s,
+  initial: 50ms,
+  trial_share: 0.25,
+  window: 5,
+  min_calls: 3,
+}
+
+// What `format_1` was saved from.
+fn lived_through() -> Timeouts {
+  var timeouts = Timeouts.new(policy)
+  for _ in 0..14 {
+    timeouts.report("down", :timed_out, timeouts.grant("down").timeout)
+  }
+
+  for ran in [40ms, 30ms, 20ms, 15ms] { timeouts.report("é", :finished, ran) }
+  timeouts.report("é", :canceled, 5ms)
+  _ = timeouts.grant("")
+  timeouts
+}
+
+const format_1 = """
+  74696d656f75747320310aba0000000000000082bf34ddfb82f611f69e1950c31a90d0036644646f776e857e143d151a
+  3ce24d66891950c382de3909bf1a20a1071a53080da5020881aa8dc0a7b01950c3c0a7b01a400d03c0a7b01950c3c0a7
+  b01a801a06c0a7b01950c31a801a061a801a0642c3a9857e143d151a3ce24d668919419c82de3909bf0000a5020881aa
+  8dc042db19409cc042db193075c042db19204ec042db19983ac07425198813000040857e143d151a3ce24d66891950c3
+  82de3909bf1a90d00300600000f1a1fba4
+  """
+
+fn save_of(hex: Str) -> List<u8> { codec.from_hex(hex.replace("\n", "")) else panic("not hex") }
+
+test "a save in format 1 goes on as the timeouts that wrote it would have" {
+  var restored = Timeouts.restore(policy, save_of(format_1)), original = lived_through()
+  expect restored.kinds() == ["", "down", "é"]
+  expect restored.recommend("") == Recommendation { timeout: 50ms, status: :too_few_calls }
+  expect restored.recommend("down") == Recommendation { timeout: 50ms, status: :not_reached }
+  expect restored.recommend("é") == Recommendation { timeout: 40.001ms, status: :on_target }
+
+  for kind in original.kinds() {
+    for _ in 0..20 {
+      expect restored.curve(kind) == original.curve(kind)
+      expect restored.grant(kind) == original.grant(kind)
+      restored.report(kind, :timed_out, 1s)
+      original.report(kind, :timed_out, 1s)
+    }
+  }
+}
+
+test "a save in format 1 says what its kinds started at" {
+  restored = Timeouts.restore(Policy { ..policy, initial: 1s }, save_of(format_1))
+  expect restored.recommend("down") == Recommendation { timeout: 1s, status: :not_reached }
+}
