@@ -68,6 +68,8 @@ pub fn first_recommendation(policy: Policy) -> Recommendation {
 }
 
 pub fn Learner.saved(self) -> SavedKind {
+  claim is_saved_as(self, result)
+
   SavedKind {
     calls: (copy @window.arrivals).into_list(),
     timeout: @recommendation.timeout,
@@ -80,6 +82,8 @@ pub fn Learner.saved(self) -> SavedKind {
 // Goes on from what was saved under the policy `before`, which may differ from this one.
 pub fn Learner.restore(policy: Policy, saved: SavedKind, before: SavedPolicy) -> Learner {
   proved require policy.problem() is none
+  proved require saved.calls.size > 0 or saved.timeout == before.first_timeout
+  claim result.policy == policy and goes_on_from(result, saved, before)
 
   window = Window.of(saved.calls.last_items(policy.window))
 
@@ -230,6 +234,33 @@ pub spec fn follows(
       })
     :on_target | :above_max(_) => true
   }
+}
+
+pub spec fn is_saved_as(learner: Learner, saved: SavedKind) -> Bool {
+  saved.calls == learner.window.arrivals.items()
+    and saved.timeout == learner.recommendation.timeout
+    and saved.trials == learner.trials
+    and saved.latest_trial == learner.latest_trial
+    and saved.longest_cutoff == learner.longest_cutoff
+}
+
+// Whether a learner has just what its own policy keeps of a kind that was saved under `before`.
+pub spec fn goes_on_from(learner: Learner, saved: SavedKind, before: SavedPolicy) -> Bool {
+  policy = learner.policy
+  calls = learner.window.arrivals.items()
+  previous = if saved.timeout == before.first_timeout {
+    policy.initial else policy.max
+  } else {
+    min(max(saved.timeout, policy.min), policy.max)
+  }
+
+  calls == saved.calls[max(saved.calls.size - max(policy.window, 0), 0)..]
+    and follows(learner.recommendation, previous, calls, policy)
+    and learner.latest_trial == saved.latest_trial
+    and learner.longest_cutoff
+      == (if learner.recommendation.status is :on_target { 0s } else { saved.longest_cutoff })
+    and learner.trials
+      == (if policy.trial_share == before.trial_share { saved.trials } else { TrialBudget.new() })
 }
 
 // The wait that trials climb from, once a report of this call has left the kind with this status.

@@ -7,8 +7,6 @@ import ./curve { Rate }
 import ./trials { TrialBudget }
 
 pub data Snapshot is Bytes { policy: SavedPolicy, kinds: Map<Text, SavedKind> }
-  // A timeout can't have moved without a call.
-  where every _, kind in kinds { kind.calls.size > 0 or kind.timeout == policy.first_timeout }
 
 // All that a restore has to know of the policy that a save was made under.
 pub data SavedPolicy { first_timeout: Duration, trial_share: Rate }

@@ -178,11 +178,18 @@ pub fn Timeouts.save(self) -> List<u8> {
 // Returns timeouts that go on from a save. The policy is checked first, as it is by `new`. It
 // needn't be the one that the save was made under, and applies at once.
 pub fn Timeouts.restore(policy: Policy, save: [u8]) -> Timeouts fails PolicyError | SaveError {
+  claim (fails PolicyError) == (policy.problem() is not none)
+  claim if succeeds { result.policy == policy }
+
   if policy.problem() is some(problem) { fail problem }
   saved = bytes.try_decode<Snapshot>(envelope.unseal(save)) else fail SaveError.damaged
 
   var learners = Map<Text, Learner>()
   for kind, saved_kind in saved.kinds {
+    // Only a call can move a timeout, so `save` didn't write this.
+    has_moved = saved_kind.timeout != saved.policy.first_timeout
+    if has_moved and saved_kind.calls.is_empty() { fail SaveError.damaged }
+
     learners[kind] = Learner.restore(policy, saved_kind, saved.policy)
   }
 
