@@ -23,6 +23,8 @@ pub SaveError is Shown {
 }
 
 pub fn seal(contents: [u8]) -> List<u8> {
+  claim is_intact(result) and contents_of(result) == contents
+
   var save = copy mark.bytes
   save.put_le64(u64(contents.size))
   save.extend(contents)
@@ -32,10 +34,43 @@ pub fn seal(contents: [u8]) -> List<u8> {
 
 // Returns the contents that were sealed.
 pub fn unseal(save: [u8]) -> [u8] fails SaveError {
+  claim fails == not is_intact(save)
+  claim if succeeds { result == contents_of(save) }
+
   if save.size >= mark.size and not save.starts_with(mark) { fail :unknown_format }
 
   end = save.size - checksum_size
   if end < header_size or save.le64(mark.size) != u64(end - header_size) { fail :damaged }
   if save.le32(end) != crc.crc32(0, save[..end]) { fail :damaged }
   save[header_size..end]
+}
+
+// The claims are written in terms of these definitions, which are never compiled.
+
+pub spec fn is_intact(save: [u8]) -> Bool {
+  end = save.size - checksum_size
+  end >= header_size
+    and save[..mark.size] == mark.bytes
+    and save.le64(mark.size) is some(size)
+    and size == end - header_size
+    and save.le32(end) == crc.crc32_of(0, save[..end])
+}
+
+pub spec fn contents_of(save: [u8]) -> [u8] {
+  if save.size < header_size + checksum_size { return [] }
+  save[header_size..save.size - checksum_size]
+}
+
+// No save is the start of another.
+pub proof fn size_shows(shorter: [u8], longer: [u8]) {
+  require shorter.size < longer.size, longer[..shorter.size] == shorter
+  claim not (is_intact(shorter) and is_intact(longer))
+}
+
+pub proof fn change_shows(save: [u8], at: Int, byte: u8) {
+  require is_intact(save), 0 <= at < save.size, byte != save[at]
+  claim not is_intact(save.with_item_at(at, byte))
+
+  end = save.size - checksum_size
+  if at < end { crc.crc32_shows_change(0, save[..end], at, byte) }
 }

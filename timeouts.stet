@@ -167,6 +167,8 @@ pub fn Timeouts.forget(edit self, kind: Str) {
 
 // Returns all that's been learned about every kind, as bytes to store and pass to `restore`.
 pub fn Timeouts.save(self) -> List<u8> {
+  claim envelope.is_intact(result)
+
   var kinds = Map<Text, SavedKind>()
   for kind, each_learner in @learners { kinds[kind] = each_learner.saved() }
 
@@ -179,7 +181,7 @@ pub fn Timeouts.save(self) -> List<u8> {
 // needn't be the one that the save was made under, and applies at once.
 pub fn Timeouts.restore(policy: Policy, save: [u8]) -> Timeouts fails PolicyError | SaveError {
   claim (fails PolicyError) == (policy.problem() is not none)
-  claim if succeeds { result.policy == policy }
+  claim if succeeds { result.policy == policy and envelope.is_intact(save) }
 
   if policy.problem() is some(problem) { fail problem }
   saved = bytes.try_decode<Snapshot>(envelope.unseal(save)) else fail SaveError.damaged
