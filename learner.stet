@@ -50,6 +50,11 @@ pub type Learner {
   claim is_honest(@recommendation, @window.sorted, @policy)
   claim if @window.arrivals.size == 0 { @recommendation == first_recommendation(@policy) }
 
+  // So a restore under the same policy has nothing to drop, raise or clear.
+  claim @window.arrivals.size <= @policy.window
+  claim follows(@recommendation, @recommendation.timeout, @window.arrivals.items(), @policy)
+  claim if @recommendation.status is :on_target { @longest_cutoff == 0s }
+
 pub fn Learner.new(policy: Policy) -> Learner {
   proved require policy.problem() is none
   claim result.policy == policy and result.window.arrivals.size == 0 and result.trials.credit == 0

@@ -1,10 +1,14 @@
 // Laws about the whole package. This file is only here for its proofs, and users can't import it.
 
+part restarts
+
 import ./calls { is_in_order }
 import ./curve { is_first_to_reach }
 import ./envelope
+import ./learner
 import ./textbook
 import ./timeouts { Outcome, Policy, SaveError, Timeouts }
+import ./trials { TrialBudget }
 
 // A recommendation is the one that the textbook's curve gives for the calls that were reported.
 // It holds for every deadline, `time`, so it says both that a timeout is enough and that no shorter
@@ -192,33 +196,4 @@ pub fn trial_after_timeout(
   }
 
   none
-}
-
-pub type Damage = cut_to(Size) | added(List<u8>) | changed(Size, u8)
-
-// A save that's cut short, has bytes added or has one byte changed is never accepted, under any
-// policy. This returns whether the save was accepted although the damage had altered it.
-pub fn accepts_damage(timeouts: Timeouts, damage: Damage, policy: Policy) -> Bool {
-  claim fails == (policy.problem() is not none)
-  claim if succeeds { not result }
-
-  save = timeouts.save()
-  var damaged = copy save
-  match damage {
-    :cut_to(size) => {
-      damaged.truncate(size)
-      proof if size < save.size { envelope.size_shows(damaged, save) }
-    }
-    :added(more) => {
-      damaged.extend(more)
-      proof if more.size > 0 { envelope.size_shows(save, damaged) }
-    }
-    :changed(at, byte) => if at < save.size {
-      damaged[at] = byte
-      proof if byte != save[at] { envelope.change_shows(save, at, byte) }
-    }
-  }
-
-  _ = Timeouts.restore(policy, damaged) catch SaveError(_) { return false }
-  damaged != save
 }

@@ -4,6 +4,7 @@
 import bytes { Bytes }
 import ./calls { Call }
 import ./curve { Rate }
+import ./envelope { SaveError }
 import ./trials { TrialBudget }
 
 pub data Snapshot is Bytes { policy: SavedPolicy, kinds: Map<Text, SavedKind> }
@@ -18,4 +19,31 @@ pub data SavedKind {
   trials: TrialBudget,
   latest_trial: Duration,
   longest_cutoff: Duration,
+}
+
+// Only a call can move a timeout, so a snapshot that says otherwise was never saved.
+pub fn Snapshot.is_possible(self) -> Bool {
+  @kinds.all((_, kind) => kind.calls.size > 0 or kind.timeout == @policy.first_timeout)
+}
+
+pub fn write(snapshot: Snapshot) -> List<u8> {
+  claim spells(result, snapshot)
+
+  envelope.seal(bytes.encode(snapshot))
+}
+
+pub fn read(save: [u8]) -> Snapshot fails SaveError {
+  claim if succeeds { envelope.is_intact(save) and result.is_possible() }
+  claim every saved: Snapshot {
+    if spells(save, saved) and saved.is_possible() { succeeds and result == saved }
+  }
+
+  snapshot = bytes.try_decode<Snapshot>(envelope.unseal(save)) else fail :damaged
+  if not snapshot.is_possible() { fail :damaged }
+  snapshot
+}
+
+// Whether these are the bytes that a snapshot is written as.
+pub spec fn spells(save: [u8], snapshot: Snapshot) -> Bool {
+  envelope.is_intact(save) and bytes.spells(envelope.contents_of(save), snapshot)
 }

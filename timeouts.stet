@@ -12,13 +12,13 @@ pub module
 
 must only panic explicitly
 
-import bytes
 import ./calls { Call }
 import ./curve
 import ./envelope
 import ./learner { Learner, first_recommendation }
 import ./policy as settings
 import ./snapshot { SavedKind, SavedPolicy, Snapshot }
+import ./trials { TrialBudget }
 
 pub type Grant = learner.Grant
 pub type Outcome = calls.Outcome
@@ -168,13 +168,19 @@ pub fn Timeouts.forget(edit self, kind: Str) {
 // Returns all that's been learned about every kind, as bytes to store and pass to `restore`.
 pub fn Timeouts.save(self) -> List<u8> {
   claim envelope.is_intact(result)
+  claim any saved: Snapshot { snapshot.spells(result, saved) and describes(saved, self) }
+
+  snapshot.write(@snapshot())
+}
+
+fn Timeouts.snapshot(self) -> Snapshot {
+  claim describes(result, self)
 
   var kinds = Map<Text, SavedKind>()
   for kind, each_learner in @learners { kinds[kind] = each_learner.saved() }
 
   first_timeout = first_recommendation(@policy).timeout
-  policy = SavedPolicy { first_timeout, trial_share: @policy.trial_share }
-  envelope.seal(bytes.encode(Snapshot { policy, kinds }))
+  Snapshot { policy: SavedPolicy { first_timeout, trial_share: @policy.trial_share }, kinds }
 }
 
 // Returns timeouts that go on from a save. The policy is checked first, as it is by `new`. It
@@ -182,16 +188,22 @@ pub fn Timeouts.save(self) -> List<u8> {
 pub fn Timeouts.restore(policy: Policy, save: [u8]) -> Timeouts fails PolicyError | SaveError {
   claim (fails PolicyError) == (policy.problem() is not none)
   claim if succeeds { result.policy == policy and envelope.is_intact(save) }
+  claim every saved: Snapshot {
+    if policy.problem() is none and snapshot.spells(save, saved) and saved.is_possible() {
+      succeeds and goes_on_from(result, saved)
+    }
+  }
 
   if policy.problem() is some(problem) { fail problem }
-  saved = bytes.try_decode<Snapshot>(envelope.unseal(save)) else fail SaveError.damaged
+  Timeouts.from_snapshot(policy, snapshot.read(save))
+}
+
+fn Timeouts.from_snapshot(policy: Policy, saved: Snapshot) -> Timeouts {
+  proved require policy.problem() is none and saved.is_possible()
+  claim result.policy == policy and goes_on_from(result, saved)
 
   var learners = Map<Text, Learner>()
   for kind, saved_kind in saved.kinds {
-    // Only a call can move a timeout, so `save` didn't write this.
-    has_moved = saved_kind.timeout != saved.policy.first_timeout
-    if has_moved and saved_kind.calls.is_empty() { fail SaveError.damaged }
-
     learners[kind] = Learner.restore(policy, saved_kind, saved.policy)
   }
 
@@ -217,6 +229,11 @@ internal spec fn Timeouts.credit(self, kind: Str) -> Int {
   if @learners.get(kind) is some(found) { found.trials.credit } else { 0 }
 }
 
+// When a kind's trials fall due.
+internal spec fn Timeouts.trials(self, kind: Str) -> TrialBudget {
+  if @learners.get(kind) is some(found) { found.trials } else { TrialBudget.new() }
+}
+
 // The length of a kind's latest trial, or 0s if it has had none.
 internal spec fn Timeouts.latest_trial(self, kind: Str) -> Duration {
   if @learners.get(kind) is some(found) { found.latest_trial } else { 0s }
@@ -225,6 +242,28 @@ internal spec fn Timeouts.latest_trial(self, kind: Str) -> Duration {
 // The wait that a kind's trials climb from, or 0s if there's none.
 internal spec fn Timeouts.longest_cutoff(self, kind: Str) -> Duration {
   if @learners.get(kind) is some(found) { found.longest_cutoff } else { 0s }
+}
+
+spec fn describes(saved: Snapshot, timeouts: Timeouts) -> Bool {
+  saved.policy.first_timeout == (timeouts.policy.initial else timeouts.policy.max)
+    and saved.policy.trial_share == timeouts.policy.trial_share
+    and every kind: Text {
+      match (timeouts.learners.get(kind), saved.kinds.get(kind)) {
+        (some(found), some(saved_kind)) => learner.is_saved_as(found, saved_kind)
+        (none, none) => true
+        else => false
+      }
+    }
+}
+
+spec fn goes_on_from(timeouts: Timeouts, saved: Snapshot) -> Bool {
+  every kind: Text {
+    match (timeouts.learners.get(kind), saved.kinds.get(kind)) {
+      (some(found), some(saved_kind)) => learner.goes_on_from(found, saved_kind, saved.policy)
+      (none, none) => true
+      else => false
+    }
+  }
 }
 
 spec fn changes_only(kind: Str, before: Timeouts, after: Timeouts) -> Bool {

@@ -1,0 +1,63 @@
+// Laws about saving and restoring.
+
+part of proved
+
+// A save always opens, under any policy that's accepted, and each kind keeps just this much.
+pub fn restarted(before: Timeouts, policy: Policy) -> Timeouts {
+  claim fails == (policy.problem() is not none)
+  claim if succeeds {
+    result.policy == policy and every kind: Text { is_kept(before, result, kind) }
+  }
+
+  Timeouts.restore(policy, before.save())
+}
+
+spec fn is_kept(before: Timeouts, after: Timeouts, kind: Str) -> Bool {
+  policy = after.policy
+  calls = before.history(kind)
+  saved = before.recommend(kind).timeout
+  previous = if saved == (before.policy.initial else before.policy.max) {
+    policy.initial else policy.max
+  } else {
+    min(max(saved, policy.min), policy.max)
+  }
+
+  answer = after.recommend(kind)
+  has_same_share = policy.trial_share == before.policy.trial_share
+  after.holds(kind) == before.holds(kind)
+    and after.history(kind) == calls[max(calls.size - policy.window, 0)..]
+    and learner.follows(answer, previous, after.history(kind), policy)
+    and after.latest_trial(kind) == before.latest_trial(kind)
+    and after.longest_cutoff(kind)
+      == (if answer.status is :on_target { 0s } else { before.longest_cutoff(kind) })
+    and after.trials(kind) == (if has_same_share { before.trials(kind) } else { TrialBudget.new() })
+}
+
+pub type Damage = cut_to(Size) | added(List<u8>) | changed(Size, u8)
+
+// A save that's cut short, has bytes added or has one byte changed is never accepted, under any
+// policy. This returns whether the save was accepted although the damage had altered it.
+pub fn accepts_damage(timeouts: Timeouts, damage: Damage, policy: Policy) -> Bool {
+  claim fails == (policy.problem() is not none)
+  claim if succeeds { not result }
+
+  save = timeouts.save()
+  var damaged = copy save
+  match damage {
+    :cut_to(size) => {
+      damaged.truncate(size)
+      proof if size < save.size { envelope.size_shows(damaged, save) }
+    }
+    :added(more) => {
+      damaged.extend(more)
+      proof if more.size > 0 { envelope.size_shows(save, damaged) }
+    }
+    :changed(at, byte) => if at < save.size {
+      damaged[at] = byte
+      proof if byte != save[at] { envelope.change_shows(save, at, byte) }
+    }
+  }
+
+  _ = Timeouts.restore(policy, damaged) catch SaveError(_) { return false }
+  damaged != save
+}
