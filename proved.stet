@@ -1,13 +1,13 @@
 // Laws about the whole package. This file is only here for its proofs, and users can't import it.
 
-part restarts
+part restarts, proofs/restarts
 
-import ./calls { is_in_order }
+import ./calls { Call, is_in_order }
 import ./curve { is_first_to_reach }
 import ./envelope
 import ./learner
 import ./textbook
-import ./timeouts { Outcome, Policy, SaveError, Timeouts }
+import ./timeouts { Outcome, Policy, Recommendation, SaveError, Timeouts }
 import ./trials { TrialBudget }
 
 // A recommendation is the one that the textbook's curve gives for the calls that were reported.
@@ -50,7 +50,7 @@ pub proof fn on_target_beats_the_deadline(timeouts: Timeouts, kind: Str) {
   follows_the_textbook(timeouts, kind, answer.timeout)
 }
 
-pub type Step = grant(Text) | report(Text, Outcome, Duration) | forget(Text)
+pub type Step = grant(Text) | report(Text, Outcome, Duration) | forget(Text) | restart
 
 // How many timeouts were granted for one kind, and how many were longer than the recommended one.
 pub data Tally {
@@ -61,7 +61,7 @@ pub data Tally {
   was_interrupted: Bool,
 }
 
-// Long trials never exceed their share, whatever is granted, reported or forgotten.
+// Long trials never exceed their share, whatever is granted, reported, forgotten or restarted.
 pub fn tally_from_start(policy: Policy, steps: [Step], kind: Str) -> Tally {
   claim fails == (policy.problem() is not none)
   claim if succeeds {
@@ -85,6 +85,7 @@ pub fn tally(edit timeouts: Timeouts, steps: [Step], kind: Str) -> Tally {
 
   var grants = 0, long = 0, was_interrupted = false
   for at, step in steps {
+    invariant timeouts.policy == old timeouts.policy
     invariant grants == steps[..at].count(done => done is :grant(name) and name == kind)
     invariant long * 1_000_000 + timeouts.credit(kind) <= grants * share + saved
     invariant was_interrupted or long * 1_000_000 + timeouts.credit(kind) == grants * share + saved
@@ -103,6 +104,7 @@ pub fn tally(edit timeouts: Timeouts, steps: [Step], kind: Str) -> Tally {
         timeouts.forget(name)
         if name == kind { was_interrupted = true }
       }
+      :restart => restart(edit timeouts)
     }
   }
 
@@ -157,6 +159,7 @@ pub fn reach_from_start(policy: Policy, steps: [Step], kind: Str) -> Reach {
         if after > before { highest_rise = max(highest_rise, after) }
       }
       :forget(name) => timeouts.forget(name)
+      :restart => restart(edit timeouts)
     }
   }
 
@@ -192,6 +195,7 @@ pub fn trial_after_timeout(
       }
       :report(name, outcome, ran) => timeouts.report(name, outcome, ran) catch _ {}
       :forget(name) => timeouts.forget(name)
+      :restart => restart(edit timeouts)
     }
   }
 

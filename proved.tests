@@ -10,6 +10,12 @@ test "a tally counts one kind's grants and trials" {
     == Tally { grants: 43, long: 10, was_interrupted: false }
 }
 
+test "a restart doesn't interrupt a tally" {
+  steps = grants_of("read", 43).flat_map(step => [step, :restart])
+  expect tally_from_start(policy, steps, "read")
+    == Tally { grants: 43, long: 10, was_interrupted: false }
+}
+
 test "forgetting a kind, or reaching max, interrupts its trials" {
   step = each(Step.forget("read"), :report("read", :finished, 1s))
   steps = grants_of("read", 3) + [step] + grants_of("read", 3)
@@ -33,6 +39,7 @@ test "the trial after a timeout is the kind's next, so long as it stays short of
   (between, next) = each<(Step, Duration?)>(
     (Step.report("read", :timed_out, 50ms), some(200ms)),
     (Step.forget("write"), some(200ms)),
+    (Step.restart, some(200ms)),
     (Step.report("read", :finished, 300ms), none),
     (Step.forget("read"), none),
   )

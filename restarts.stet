@@ -33,6 +33,31 @@ spec fn is_kept(before: Timeouts, after: Timeouts, kind: Str) -> Bool {
     and after.trials(kind) == (if has_same_share { before.trials(kind) } else { TrialBudget.new() })
 }
 
+// Under the same policy, a restart keeps everything.
+pub fn restart(edit timeouts: Timeouts) {
+  claim are_alike(timeouts, old timeouts)
+
+  after = restarted(timeouts, timeouts.policy) catch _ { never }
+  prove every kind: Text { is_alike(after, timeouts, kind) } by {
+    all_is_kept(timeouts, after, kind)
+  }
+
+  timeouts = after
+}
+
+spec fn are_alike(a: Timeouts, b: Timeouts) -> Bool {
+  a.policy == b.policy and every kind: Text { is_alike(a, b, kind) }
+}
+
+spec fn is_alike(a: Timeouts, b: Timeouts, kind: Str) -> Bool {
+  a.holds(kind) == b.holds(kind)
+    and a.history(kind) == b.history(kind)
+    and a.recommend(kind) == b.recommend(kind)
+    and a.trials(kind) == b.trials(kind)
+    and a.latest_trial(kind) == b.latest_trial(kind)
+    and a.longest_cutoff(kind) == b.longest_cutoff(kind)
+}
+
 pub type Damage = cut_to(Size) | added(List<u8>) | changed(Size, u8)
 
 // A save that's cut short, has bytes added or has one byte changed is never accepted, under any
