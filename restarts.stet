@@ -45,6 +45,52 @@ pub fn restart(edit timeouts: Timeouts) {
   timeouts = after
 }
 
+// And so it changes no later answer. This takes the same steps with the restarts and without them,
+// and returns whether they gave the same grants, and then say the same about a kind.
+pub fn restarts_go_unnoticed(start: Timeouts, steps: [Step], kind: Str) -> Bool {
+  claim result
+
+  var broken = copy start, unbroken = copy start
+  for step in steps {
+    invariant are_alike(broken, unbroken)
+
+    match step {
+      :grant(name) => if not grant_both(edit broken, edit unbroken, name) { return false }
+      :report(name, outcome, elapsed) => if elapsed >= 0s {
+        report_both(edit broken, edit unbroken, name, outcome, elapsed)
+      }
+      :forget(name) => {
+        broken.forget(name)
+        unbroken.forget(name)
+      }
+      :restart => restart(edit broken)
+    }
+  }
+
+  proof same_curve(broken, unbroken, kind)
+  proof same_kinds(broken, unbroken)
+  broken.recommend(kind) == unbroken.recommend(kind)
+    and broken.curve(kind) == unbroken.curve(kind)
+    and broken.kinds() == unbroken.kinds()
+}
+
+fn grant_both(edit a: Timeouts, edit b: Timeouts, kind: Str) -> Bool {
+  proved require are_alike(a, b)
+  claim result and are_alike(a, b)
+
+  a.grant(kind) == b.grant(kind)
+}
+
+fn report_both(edit a: Timeouts, edit b: Timeouts, kind: Str, outcome: Outcome, elapsed: Duration) {
+  proved require are_alike(a, b) and elapsed >= 0s
+  claim are_alike(a, b)
+
+  spec previous = a.recommend(kind).timeout
+  a.report(kind, outcome, elapsed) catch _ { never }
+  b.report(kind, outcome, elapsed) catch _ { never }
+  proof same_recommendation(a, b, kind, previous)
+}
+
 spec fn are_alike(a: Timeouts, b: Timeouts) -> Bool {
   a.policy == b.policy and every kind: Text { is_alike(a, b, kind) }
 }

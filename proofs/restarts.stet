@@ -45,3 +45,17 @@ proof fn all_is_kept(before: Timeouts, after: Timeouts, kind: Str) {
 
   same_recommendation(after, before, kind, before.recommend(kind).timeout)
 }
+
+proof fn same_curve(a: Timeouts, b: Timeouts, kind: Str) {
+  require is_alike(a, b, kind)
+  claim a.curve(kind) == b.curve(kind)
+
+  one_order(a.sorted(kind), b.sorted(kind), a.history(kind))
+}
+
+proof fn same_kinds(a: Timeouts, b: Timeouts) {
+  require are_alike(a, b)
+  claim a.kinds() == b.kinds()
+
+  same_members_sorted(a.kinds(), b.kinds(), (x, y) => x < y)
+}
