@@ -47,9 +47,11 @@ demo/main.stet shares one `Timeouts` among several tasks, and follows a service 
 | `recommend(kind)` | Returns `{ timeout, status }`, and never a trial. |
 | `curve(kind)` | Returns the curve's points, with the estimated share completed at each. |
 | `kinds()` | Lists the kinds that are held, in the order of their UTF-8 bytes. A kind is held from its first grant or accepted report. |
-| `forget(kind)` | Frees a kind's history. Kinds are kept until then, so don't name them from outside input. |
+| `forget(kind)` | Frees a kind's history. Kinds are kept until then, even across a save, so don't name them from outside input. |
+| `save()` | Returns all kinds as bytes, for you to store. It changes nothing. |
+| `Timeouts.restore(policy, save)` | Goes on from a save. It fails with a `PolicyError` as `new` does, and otherwise with a `SaveError` if the save is refused. |
 
-The package reads no clock and runs no calls itself. Most calls fail when they're cut off, so catch the failure and report the call before you pass it on. If a call ends in some other error, you decide whether that's an answer (`:finished`) or a wait that was cut off (`:canceled`). For kinds that need different bounds, make one `Timeouts` for each policy.
+The package reads no clock, touches no files and runs no calls itself. Most calls fail when they're cut off, so catch the failure and report the call before you pass it on. If a call ends in some other error, you decide whether that's an answer (`:finished`) or a wait that was cut off (`:canceled`). For kinds that need different bounds, make one `Timeouts` for each policy.
 
 | Status | What it means | The recommended timeout |
 |-|-|-|
@@ -68,9 +70,56 @@ In an outage, only trials wait longer. They climb, so that a service which has b
 - The recommended timeout.
 - The longest wait that timed out or was canceled since the last report that left the kind `:on_target`, or since the kind was new, even if it has left the window. A wait counts for no more than the kind's latest trial when it was reported, and for nothing before the first trial.
 
-The timeout only shrinks to one that's on target. So a kind that starts at `max`, and hangs too often from its first call, stays there. Set `initial` to avoid that.
+A report only shrinks the timeout to one that's on target. So a kind that starts at `max`, and hangs too often from its first call, stays there. Set `initial` to avoid that, or restore with one to free it.
 
 A call only counts once it's reported. In a burst, the fast calls are reported first, so the timeout can dip, and read `:on_target`, until the slow ones end. It dips less if `window` and `min_calls` are well above the number of calls in flight.
+
+## Across a restart
+Save as your program ends, or now and then, and restore as it starts.
+
+```stet
+import io
+import scope/timeouts { Policy, SaveError, Timeouts }
+
+const policy = Policy { min: 5ms, max: 2s, initial: 100ms }
+const file = "timeouts.save"
+
+fn load() -> Timeouts {
+  save = io.read(file) catch e {
+    if e.reason is :missing { return Timeouts.new(policy) }
+    fail e
+  }
+
+  // A bad policy isn't caught, since starting afresh wouldn't mend it.
+  Timeouts.restore(policy, save) catch SaveError(e) {
+    Log.line("starting afresh: {e}")
+    Timeouts.new(policy)
+  }
+}
+
+fn main() {
+  var timeouts = load()
+  // Grant and report calls here, as above.
+  io.save(file, timeouts.save())
+}
+```
+
+With the policy that it was saved under, everything goes on as if there had been no restart. A call that was granted before the save may be reported after the restore.
+
+A changed policy applies at once. For each kind:
+- It keeps its latest calls, as many as the new window holds.
+- Its previous timeout is the saved one, brought within the new bounds. But if the saved one equals the old policy's starting timeout (`initial`, or else `max`), it's the new policy's starting timeout.
+- Its status and recommended timeout follow from those calls and that previous timeout, by the table above. So the timeout may shrink or rise where a report couldn't have moved it.
+- It keeps its latest trial's length. It keeps the wait that trials climb from, unless it's now `:on_target`.
+- If `trial_share` differs, trials fall due as for a new kind, and the share counts from there. Otherwise they fall due as they would have.
+
+A save is refused whole. The `SaveError` is `:unknown_format` if it doesn't begin with a mark that this version knows, and `:damaged` if it's empty, cut short, added to or changed. Later versions will open today's saves. The checksum is for accidents, and doesn't stop someone who can write your saves from choosing your timeouts, within your bounds.
+
+There are two limits:
+- A save is trusted however old it is.
+- Each copy that's restored from one save goes on as the original would have. So the trial share holds for each copy's whole history, and not for their sum.
+
+A save takes about 7 bytes a call. For a window of 100,000 calls, or 200 kinds of 1,000, we measured about 5 ms to save and 15 ms to restore.
 
 ## Policy
 | Setting | Default | Meaning |

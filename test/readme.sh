@@ -1,6 +1,7 @@
 #!/bin/sh
-# People copy README.md's example, so it has to report every call that it's granted. This takes the
-# example from the README itself, and tries it in a new project. It runs in the package's folder.
+# People copy README.md's examples. The first has to report every call that it's granted, and the
+# second has to keep what it learned. This takes them from the README itself, and tries them in a
+# new project. It runs in the package's folder.
 set -eu
 
 package=$PWD
@@ -10,16 +11,19 @@ cd "$project"
 cp "$package/package.stet" .
 stet add "$package" scope/timeouts
 
-# Writes the example to main.stet, edited by these arguments to sed.
+# Writes the example with this number to main.stet, edited by the other arguments to sed.
 write_example() {
-  sed -n '/^```stet$/,/^```$/p' "$package/README.md" | sed -e '/^```/d' "$@" > main.stet
+  number=$1
+  shift
+  awk -v number="$number" '/^```/ { inside = /stet/ && ++seen == number; next } inside' \
+    "$package/README.md" | sed "$@" > main.stet
 }
 
 # Expects the example to run to its end, and print a recommendation and its curve's counts. It's run
 # by a test, where time is simulated, so that a busy machine can't change which calls finish.
 expect_run() {
   policy=$1 printed=$2
-  write_example -e "s/Policy { min/Policy { ${policy}min/" -e '/Console.print/a\
+  write_example 1 -e "s/Policy { min/Policy { ${policy}min/" -e '/Console.print/a\
   curve = timeouts.curve("search")\
   Console.print("{curve.sum(at => at.finished)} finished, {curve.sum(at => at.cut_off)} cut off")'
 
@@ -42,7 +46,20 @@ expect_run '' '20.001ms, on_target\n50 finished, 0 cut off\n'
 expect_run 'initial: 10ms, trial_share: 0, ' '10ms, not_reached\n0 finished, 50 cut off\n'
 
 # The proof covers the other ways that a search can end, such as an error or a cancel.
-write_example -e '/^fn main() {$/a\
+write_example 1 -e '/^fn main() {$/a\
   claim after Timeouts.grant(_, kind) returned _ { Timeouts.report(kind: kind) called }'
 grep -q 'claim after' main.stet
 stet prove main.stet
+
+# The second example, as a job that makes 40 calls a run and needs 100 to learn from.
+rm main.tests
+write_example 2 -e '/Grant and report/c\
+  for _ in 0..40 { timeouts.report("search", :finished, 20ms) }\
+  Console.print("{timeouts.recommend("search").timeout}")'
+stet build main.stet --dev -o job
+test "$(./job && ./job && ./job)" = "$(printf '100ms\n100ms\n20.001ms')"
+
+printf x >> timeouts.save
+test "$(./job 2> log)" = 100ms
+grep 'starting afresh' log
+test "$(./job && ./job)" = "$(printf '100ms\n20.001ms')"

@@ -151,7 +151,7 @@ test "a burst's fastest calls lower the timeout, until its slow ones are reporte
   expect traffic.recommended() == Recommendation { timeout: 90.001ms, status: :on_target }
 }
 
-shared port Learned = Timeouts { grant, report, recommend, curve }
+shared port Learned = Timeouts { grant, report, recommend, curve, save }
 
 test "tasks that time their own calls never have a cutoff counted as a finish" {
   // The simulation resumes tasks a little late, and `min` leaves room for that.
@@ -176,6 +176,26 @@ test "tasks that time their own calls never have a cutoff counted as a finish" {
       expect curve.sum(point => point.cut_off) == 40 - finished
       expect finished == 30
       expect Learned.recommend("op").status is :not_reached
+    }
+  })
+}
+
+test "a save holds just the calls reported so far, while other tasks have calls in flight" {
+  simulate(only: [], () => {
+    with Learned = Timeouts.new(policy) {
+      _ = tasks.map_index(24, max_tasks: 8, turn => {
+        _ = Learned.grant("op")
+        _ = tasks.sleep(turn % 5 * 1ms)
+        Learned.report("op", :finished, turn * 1ms)
+
+        before = Learned.curve("op")
+        saved = Timeouts.restore(policy, Learned.save()).curve("op").map(point => point.time)
+        after = Learned.curve("op").map(point => point.time)
+        expect saved.has(turn * 1ms) and before.all(point => saved.has(point.time))
+        expect saved.all(time => after.has(time))
+      })
+
+      expect Timeouts.restore(policy, Learned.save()).recommend("op") == Learned.recommend("op")
     }
   })
 }
