@@ -186,6 +186,8 @@ fn Timeouts.snapshot(self) -> Snapshot {
 // Returns timeouts that go on from a save. The policy is checked first, as it is by `new`. It
 // needn't be the one that the save was made under, and applies at once.
 pub fn Timeouts.restore(policy: Policy, save: [u8]) -> Timeouts fails PolicyError | SaveError {
+  claim never panics
+  claim terminates
   claim (fails PolicyError) == (policy.problem() is not none)
   claim if succeeds { result.policy == policy and envelope.is_intact(save) }
   claim every saved: Snapshot {
