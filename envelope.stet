@@ -61,12 +61,6 @@ pub spec fn contents_of(save: [u8]) -> [u8] {
   save[header_size..save.size - checksum_size]
 }
 
-// No save is the start of another.
-pub proof fn size_shows(shorter: [u8], longer: [u8]) {
-  require shorter.size < longer.size, longer[..shorter.size] == shorter
-  claim not (is_intact(shorter) and is_intact(longer))
-}
-
 pub proof fn change_shows(save: [u8], at: Int, byte: u8) {
   require is_intact(save), 0 <= at < save.size, byte != save[at]
   claim not is_intact(save.with_item_at(at, byte))

@@ -7,7 +7,7 @@ import ./curve { is_first_to_reach }
 import ./envelope
 import ./learner
 import ./textbook
-import ./timeouts { Outcome, Policy, Recommendation, SaveError, Timeouts }
+import ./timeouts { Outcome, Policy, SaveError, Timeouts }
 import ./trials { TrialBudget }
 
 // A recommendation is the one that the textbook's curve gives for the calls that were reported.

@@ -115,14 +115,8 @@ pub fn accepts_damage(timeouts: Timeouts, damage: Damage, policy: Policy) -> Boo
   save = timeouts.save()
   var damaged = copy save
   match damage {
-    :cut_to(size) => {
-      damaged.truncate(size)
-      proof if size < save.size { envelope.size_shows(damaged, save) }
-    }
-    :added(more) => {
-      damaged.extend(more)
-      proof if more.size > 0 { envelope.size_shows(save, damaged) }
-    }
+    :cut_to(size) => damaged.truncate(size)
+    :added(more) => damaged.extend(more)
     :changed(at, byte) => if at < save.size {
       damaged[at] = byte
       proof if byte != save[at] { envelope.change_shows(save, at, byte) }

@@ -9,19 +9,6 @@ proof fn one_order(a: [Call], b: [Call], calls: [Call]) {
   permutation_sorted(a, b, (x, y) => x.sorts_before(y))
 }
 
-proof fn one_answer(
-  a: Recommendation,
-  b: Recommendation,
-  previous: Duration,
-  sorted: [Call],
-  calls: [Call],
-  policy: Policy,
-) {
-  require learner.is_honest(a, sorted, policy), learner.follows(a, previous, calls, policy)
-  require learner.is_honest(b, sorted, policy), learner.follows(b, previous, calls, policy)
-  claim a == b
-}
-
 proof fn same_recommendation(a: Timeouts, b: Timeouts, kind: Str, previous: Duration) {
   require a.policy == b.policy, a.history(kind) == b.history(kind)
   require learner.follows(a.recommend(kind), previous, a.history(kind), a.policy)
@@ -29,14 +16,6 @@ proof fn same_recommendation(a: Timeouts, b: Timeouts, kind: Str, previous: Dura
   claim a.recommend(kind) == b.recommend(kind)
 
   one_order(a.sorted(kind), b.sorted(kind), a.history(kind))
-  one_answer(
-    a.recommend(kind),
-    b.recommend(kind),
-    previous,
-    a.sorted(kind),
-    a.history(kind),
-    a.policy,
-  )
 }
 
 proof fn all_is_kept(before: Timeouts, after: Timeouts, kind: Str) {
