@@ -113,7 +113,7 @@ A changed policy applies at once. For each kind:
 - It keeps its latest trial's length. It keeps the wait that trials climb from, unless it's now `:on_target`.
 - If `trial_share` differs, trials fall due as for a new kind, and the share counts from there. Otherwise they fall due as they would have.
 
-A save is refused whole. The `SaveError` is `:unknown_format` if it doesn't begin with a mark that this version knows, and `:damaged` if it's empty, cut short, added to or changed. Later versions will open today's saves. The checksum is for accidents, and doesn't stop someone who can write your saves from choosing your timeouts, within your bounds.
+A save is refused whole. The `SaveError` is `:unknown_format` if it begins with a mark that this version doesn't know, and otherwise `:damaged`, as when it's empty, cut short, added to or changed. Later versions will open today's saves. The checksum is for accidents, and doesn't stop someone who can write your saves from choosing your timeouts, within your bounds.
 
 There are two limits:
 - A save is trusted however old it is.
@@ -135,7 +135,7 @@ A save takes about 7 bytes a call. For a window of 100,000 calls, or 200 kinds o
 The curve is an estimate. It assumes that a call which was cut off would have gone on like the others that ran that long, and it can't resolve a target finer than its window, so 0.999 needs a window of several thousand. A report takes time in proportion to the window: we measured about 7 µs at 1,000 calls, and 0.7 ms at 100,000.
 
 ## What's proved
-Each of these holds for any policy that's accepted, and any calls, reported in any order. A kind's "latest calls" are the last `window` that were reported.
+Each of these holds for any policy that's accepted, and any calls, reported in any order, with any restarts under that policy among them. A kind's "latest calls" are the last `window` that were reported, or were kept by a restore.
 
 - A call that timed out or was canceled is never counted as finishing, either in a recommendation or in the points that `curve` returns.
 - The status and the timeout are exactly those in the table above, by the textbook's Kaplan-Meier formula, with ties and with no rounding. So when the curve doesn't reach the target, the answer is `:not_reached` or `:too_few_calls`, and when it's `:on_target`, the timeout is the shortest in your bounds before which the curve meets the target. A new or forgotten kind starts at `initial`.
@@ -147,8 +147,16 @@ Each of these holds for any policy that's accepted, and any calls, reported in a
 - Trials do come. While a kind's timeout is below `max` and it isn't forgotten, any stretch is fewer than two short of its share.
 - While a kind stays `:not_reached`, once its latest trial is reported as timed out at its timeout or later, the next trial is longer or is `max`, whatever the window.
 - Nothing done to one kind changes another, and a refused report changes nothing.
-- A policy is refused only if it breaks a rule that a `PolicyError` names, and is always refused if it does.
-- The demo's `timed_search` reports every call that it's granted, even one that fails. The example above never ends with a grant that has no report after it. test/readme.sh proves that, and also runs the example and counts its reports.
+- `kinds` lists just the kinds that have had a grant or an accepted report and weren't then forgotten, once each, in the order of their bytes.
+- A policy is refused only if it breaks a rule that a `PolicyError` names, and is always refused if it does. `restore` refuses it whatever the save is.
+- The demo's `timed_search` reports every call that it's granted, even one that fails. The first example never ends with a grant that has no report after it. test/readme.sh proves that, and also runs the example and counts its reports.
+
+And of saves:
+
+- With the same policy, saving and restoring at any moment changes no later grant, recommendation, curve or list of kinds.
+- A save that this version wrote opens under any policy that's accepted, with the same kinds, and each keeps exactly what's listed above for a changed policy.
+- Whatever bytes you restore, under whatever policy, the call ends and doesn't panic, so long as memory doesn't run out. They're refused, or every timeout is within your new bounds and every status is true of the calls kept.
+- A save that's cut short, has bytes added at its end or has one byte changed is never accepted.
 
 The proofs are about the calls as they're reported. They can't tell whether you report every call, or time it correctly, or whether the curve predicts your next calls. They assume the claims of Stet's own libraries.
 
@@ -156,7 +164,10 @@ The proofs are about the calls as they're reported. They can't tell whether you 
 - That a point's `completed` is close to the exact fraction: within 1e-12, for up to 1,000 calls.
 - That the timeout settles near the true quantile and follows a service that changes. This is tested with calls that are reported at once, and with calls that overlap, are reported out of order and run up to 2 ms over.
 - That trials reach every place in a repeating pattern of calls.
-- That tasks can share one `Timeouts` through a port.
-- The wording of errors, that `Timeouts.new` passes on the right one, and the rest of the demo.
+- That tasks can share one `Timeouts` through a port, and save it while calls are in flight.
+- That a save in today's format still opens, and that an unknown mark is `:unknown_format`.
+- That saving and restoring large sets take under a second (test/speed.stet).
+- That a restore makes no room for sizes that a save only claims. Its memory was measured by hand, and the worst that we found was 14 times the size of the save.
+- The wording of errors, that `new` and `restore` pass on the right one, the second example, and the rest of the demo.
 
-The whole package is also compared with a plain model, under random policies with windows from 1 to 24, and at the default window of 1,000. The curve is compared with a published one.
+The whole package is also compared with a plain model, under random policies with windows from 1 to 24, across restarts and changes of policy, and at the default window of 1,000. The curve is compared with a published one.

@@ -7,6 +7,9 @@
 //
 // Report every call, and above all those that were cut off. They show that the operation can take
 // longer than it was given, and without them the timeout would keep shrinking.
+//
+// To keep what was learned across a restart, store `timeouts.save()`, and start from
+// `Timeouts.restore(policy, save)`.
 
 pub module
 
