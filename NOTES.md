@@ -1,7 +1,12 @@
 # Notes
 
 ## Open questions about the spec
-None. The owner has decided these, and README.md gives their limits:
+- What should a call get if its time left is above zero but below `min`? The ticket on time left
+  would grant that time, but rule 3 and SPEC.md keep every timeout within the bounds, and the ticket
+  doesn't lift that. Granting `min` would break rule 16. So for now the call is refused, like one
+  with no time left. To grant it instead, rule 3 needs an exception.
+
+The owner has decided these, and README.md gives their limits:
 - In an outage, only trials wait longer.
 - One finished call can be enough to be on target, as in the textbook's curve.
 - A call counts only once it's reported.
@@ -27,19 +32,24 @@ None. The owner has decided these, and README.md gives their limits:
 9. However long an outage lasts, the calls that get more than the recommended timeout stay within
    my trial share, and none gets more than `max`.
 10. While a kind stays `:not_reached`, once its latest trial has timed out, the next is longer, up
-    to `max`, whatever my window.
+    to `max` or its call's time left, whatever my window.
 11. With the same policy, saving and restoring at any moment changes no later answer.
 12. Whatever bytes I restore, under whatever policy, they're refused, or every timeout is within my
     new bounds and every status is true of the calls kept.
 13. A save that's cut short or has one byte changed is never accepted.
 14. No bytes crash the program, or make it use memory out of proportion to their size.
 15. Later versions open today's saves.
+16. A call is never granted more than the time that it has left.
+17. If I never give a time left, every answer is as it was before I could give one.
 
 ## Other rules that a user would notice
 - Trials come at uneven intervals, and the same calls always get the same ones.
 - A report doesn't say which grant it's for, so trials climb from the times that are reported. A
   trial that's reported as timed out before its timeout counts only for that shorter wait.
-- A trial's `status` is that of the recommended timeout, and not of the longer one.
+- A shortened trial becomes the kind's latest trial at the length that it was granted. So a longer
+  trial that's still in flight, and is reported before the next, counts only for that length.
+- A grant's `status` is that of the recommended timeout, even if the grant is longer or shorter.
+- A trial that falls due while the recommended timeout is `max` is dropped, whatever the time left.
 - The curve takes a reported time as it is, even if it's above `max` or no timeout was granted
   for it.
 - A call that's cut off at the same time as another finishes counts as the longer of the two.
