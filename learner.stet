@@ -31,7 +31,7 @@ pub type Status =
 pub data Recommendation { timeout: Duration, status: Status }
 
 // The timeout for one call. A trial's is longer than the recommended one, and any other's equals
-// it. The status is always that of the recommended one.
+// it, unless the call has less time left. The status is always that of the recommended one.
 pub data Grant { timeout: Duration, is_trial: Bool, status: Status }
 
 pub type Learner {
@@ -110,30 +110,42 @@ pub fn Learner.restore(policy: Policy, saved: SavedKind, before: SavedPolicy) ->
   }
 }
 
-pub fn Learner.grant(edit self) -> Grant {
+pub fn Learner.grant(edit self, time_left: Duration? = none) -> Grant {
+  spec limit = min(time_left else (old @policy.max), old @policy.max)
   claim identical(self, Learner { ..old self, trials: @trials, latest_trial: @latest_trial })
   claim @latest_trial == if result.is_trial { result.timeout } else { old @latest_trial }
-  claim @recommendation.timeout <= result.timeout <= @policy.max
+  claim min(@recommendation.timeout, limit) <= result.timeout <= limit
   claim result.is_trial == (result.timeout > @recommendation.timeout)
   claim result.status == @recommendation.status
   claim if result.is_trial {
-    is_trial_length(result.timeout, @recommendation, @longest_cutoff, @policy)
+    is_trial_length(result.timeout, @recommendation, @longest_cutoff, @policy, time_left)
   }
 
-  // A trial is paid for out of the share, and the share is only left unused at max.
+  // A trial is paid for out of the share, and the share is only left unused if there's no room for
+  // one.
   spec earned = old @trials.credit + old @policy.trial_share.units
   claim @trials.credit + (if result.is_trial { million } else { 0 }) <= earned
-  claim if @recommendation.timeout < @policy.max {
+  claim if @recommendation.timeout < limit {
     @trials.credit + (if result.is_trial { million } else { 0 }) == earned
   }
 
   Recommendation { timeout, status } = @recommendation
+  longest = min(time_left else @policy.max, @policy.max)
+
+  // A trial that this call has no time for waits for the next. The call isn't counted, or a run of
+  // such calls would save up a burst of trials.
+  if longest <= timeout < @policy.max and @trials.is_due(@policy.trial_share) {
+    return Grant { timeout: longest, is_trial: false, status }
+  }
 
   // A trial that falls due at max is dropped. Saving it would bring a burst of trials later.
   is_trial = @trials.next_is_trial(@policy.trial_share) and timeout < @policy.max
-  if not is_trial { return Grant { timeout, is_trial, status } }
+  if not is_trial {
+    return Grant { timeout: min(timeout, longest), is_trial, status }
+  }
+
   base = if status is :not_reached { max(timeout, @longest_cutoff) } else { timeout }
-  @latest_trial = min(base * @policy.trial_factor, @policy.max)
+  @latest_trial = min(base * @policy.trial_factor, longest)
   Grant { timeout: @latest_trial, is_trial, status }
 }
 
@@ -282,15 +294,17 @@ pub spec fn cutoff_after(
   }
 }
 
-// Whether a trial is `trial_factor` times the recommended timeout, or `max` if that's shorter.
+// Whether a trial is `trial_factor` times the recommended timeout, up to `max` and the time left.
 // While the curve doesn't reach the target, a longer cutoff takes the recommended timeout's place.
 pub spec fn is_trial_length(
   trial: Duration,
   recommended: Recommendation,
   longest_cutoff: Duration,
   policy: Policy,
+  time_left: Duration?,
 ) -> Bool {
   climbs = recommended.status is :not_reached and longest_cutoff > recommended.timeout
   base = if climbs { longest_cutoff } else { recommended.timeout }
-  trial.micros() == min(base.micros() * policy.trial_factor, policy.max.micros())
+  whole = min(base.micros() * policy.trial_factor, policy.max.micros())
+  trial.micros() == if time_left is some(left) { min(whole, left.micros()) } else { whole }
 }

@@ -8,6 +8,8 @@
 // Report every call, and above all those that were cut off. They show that the operation can take
 // longer than it was given, and without them the timeout would keep shrinking.
 //
+// If a call has a deadline of its own, ask with `timeouts.grant_within("search", time_left)`.
+//
 // To keep what was learned across a restart, store `timeouts.save()`, and start from
 // `Timeouts.restore(policy, save)`.
 
@@ -46,6 +48,16 @@ pub NegativeElapsed is Shown {
   fn text(self) -> Text { "a call can't have run for {@elapsed}" }
 }
 
+// A call has no time left, or less than the policy's `min`, so no timeout within the bounds fits.
+pub data TooLittleTime { time_left: Duration, min: Duration }
+
+pub TooLittleTime is Shown {
+  fn text(self) -> Text {
+    if @time_left <= 0s { return "a call with {@time_left} left has no time to run" }
+    "a call with {@time_left} left has no time for the minimum timeout of {@min}"
+  }
+}
+
 pub fn Timeouts.new(policy: Policy) -> Timeouts fails PolicyError {
   claim fails == (policy.problem() is not none)
   claim if succeeds { result.policy == policy and result.learners.size == 0 }
@@ -62,7 +74,7 @@ pub fn Timeouts.grant(edit self, kind: Str) -> Grant {
   claim result.status == recommended.status
   claim if result.is_trial {
     result.timeout > recommended.timeout
-      and learner.is_trial_length(result.timeout, recommended, @longest_cutoff(kind), @policy)
+      and learner.is_trial_length(result.timeout, recommended, @longest_cutoff(kind), @policy, none)
   } else {
     result.timeout == recommended.timeout
   }
@@ -82,6 +94,15 @@ pub fn Timeouts.grant(edit self, kind: Str) -> Grant {
   }
 
   @learners.get_or_insert_by(kind, () => Learner.new(@policy)).grant()
+}
+
+// Like `grant`, for a call that has only this much time left. It gets the same timeout, or its time
+// left if that's shorter. If a trial is due, and the time left is no more than the recommended
+// timeout, the trial waits for the kind's next grant. Don't make or report a call that's refused.
+pub fn Timeouts.grant_within(edit self, kind: Str, time_left: Duration) -> Grant
+    fails TooLittleTime {
+  if time_left < @policy.min { fail TooLittleTime { time_left, min: @policy.min } }
+  @learners.get_or_insert_by(kind, () => Learner.new(@policy)).grant(time_left)
 }
 
 // Records how a call ended and how long it had run, whether or not it was a trial. Calls may be

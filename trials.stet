@@ -22,12 +22,15 @@ pub fn TrialBudget.new() -> TrialBudget {
   TrialBudget { credit: 0, delay: 0 }
 }
 
+// Whether the next call that's counted will be due a trial.
+pub fn TrialBudget.is_due(self, share: Rate) -> Bool { @credit + share.units >= million + @delay }
+
 // Counts one more call, and returns whether it's due a trial.
 pub fn TrialBudget.next_is_trial(edit self, share: Rate) -> Bool {
   claim @credit == old @credit + share.units - if result { million } else { 0 }
 
   earned = @credit + share.units
-  if earned < million + @delay {
+  if not @is_due(share) {
     @credit = earned
     return false
   }

@@ -1,0 +1,194 @@
+// What a call gets when it says how much time it has left.
+
+import timeouts { Grant, Policy, Recommendation, Timeouts, TooLittleTime }
+
+const policy = Policy { min: 10ms, max: 60s, initial: 50ms }
+const hang = 24h
+
+fn plain_grants(edit timeouts: Timeouts, count: Size) -> List<Grant> {
+  var grants = List<Grant>()
+  for _ in 0..count { grants.push(timeouts.grant("op")) }
+
+  grants
+}
+
+// A plain grant would now be the kind's first trial.
+fn with_trial_due() -> Timeouts {
+  var timeouts = Timeouts.new(policy)
+  _ = plain_grants(edit timeouts, 19)
+  timeouts
+}
+
+// Makes a call that needs this long and has 1s left, and is cut off at exactly its timeout.
+fn call(edit timeouts: Timeouts, needed: Duration) -> Grant {
+  grant = timeouts.grant_within("op", 1s)
+  if needed < grant.timeout {
+    timeouts.report("op", :finished, needed)
+  } else {
+    timeouts.report("op", :timed_out, grant.timeout)
+  }
+
+  grant
+}
+
+fn outage(edit timeouts: Timeouts) -> List<Grant> {
+  var grants = List<Grant>()
+  for _ in 0..2000 { grants.push(call(edit timeouts, hang)) }
+
+  grants
+}
+
+// Returns each trial's place, counting from 1, and its length.
+fn trials_in(grants: [Grant]) -> List<(Int, Duration)> {
+  var trials = List<(Int, Duration)>()
+  for at, grant in grants {
+    if grant.is_trial { trials.push((at + 1, grant.timeout)) }
+  }
+
+  trials
+}
+
+fn ordinary(timeout: Duration) -> Grant {
+  Grant { timeout, is_trial: false, status: :too_few_calls }
+}
+
+fn trial(timeout: Duration) -> Grant { Grant { timeout, is_trial: true, status: :too_few_calls } }
+
+test "a call gets its time left if that's shorter, and the recommendation doesn't move" {
+  var timeouts = Timeouts.new(policy)
+  expect timeouts.grant_within("op", 30ms) == ordinary(30ms)
+  expect timeouts.grant_within("op", 50ms) == ordinary(50ms)
+  expect timeouts.grant_within("op", 1s) == ordinary(50ms)
+  expect timeouts.recommend("op") == Recommendation { timeout: 50ms, status: :too_few_calls }
+}
+
+test "a trial that's shortened is still a trial, and the later ones aren't put back" {
+  (time_left, length) =
+    each((forever, 100ms), (1s, 100ms), (100ms, 100ms), (80ms, 80ms), (50.001ms, 50.001ms))
+
+  var timeouts = with_trial_due()
+  expect timeouts.grant_within("op", time_left) == trial(length)
+  expect trials_in(plain_grants(edit timeouts, 45)) == [(33, 100ms), (45, 100ms)]
+}
+
+test "a trial waits for a call that has time for it, and the later ones are put back too" {
+  restarts = each(false, true)
+  plain = List<Duration?>.filled(46, none)
+  var timeouts = Timeouts.new(policy), grants = List<Grant>()
+  for time_left in plain[..19] + [some(50ms), some(40ms), some(20ms)] + plain {
+    grants.push(match time_left {
+      some(left) => timeouts.grant_within("op", left)
+      none => timeouts.grant("op")
+    })
+
+    if restarts { timeouts = Timeouts.restore(policy, timeouts.save()) }
+  }
+
+  expect grants[19..22] == [ordinary(50ms), ordinary(40ms), ordinary(20ms)]
+  expect trials_in(grants) == [(23, 100ms), (56, 100ms), (68, 100ms)]
+}
+
+test "short calls count until a trial is due, and save up no more after that" {
+  var timeouts = Timeouts.new(policy)
+  for _ in 0..each(19, 1000) { expect timeouts.grant_within("op", 30ms) == ordinary(30ms) }
+
+  expect trials_in(plain_grants(edit timeouts, 50)) == [(1, 100ms), (34, 100ms), (46, 100ms)]
+}
+
+test "trials climb as far as the time left allows, and go on from there when there's more" {
+  var timeouts = Timeouts.new(policy)
+  grants = outage(edit timeouts)
+  expect trials_in(grants).map(((_, length)) => length)
+    == List.filled(4, 100ms) + [200ms, 400ms, 800ms] + List.filled(92, 1s)
+  expect grants.all(grant => grant.is_trial or grant.timeout == 50ms)
+  expect plain_grants(edit timeouts, 40).first_where(grant => grant.is_trial)?.timeout == 2s
+}
+
+test "a shortened trial finds a service that has come back" {
+  var timeouts = Timeouts.new(policy)
+  _ = outage(edit timeouts)
+  for _ in 0..40 {
+    grant = call(edit timeouts, 700ms)
+    expect grant.timeout == if grant.is_trial { 1s } else { 50ms }
+    if grant.is_trial { break }
+  }
+
+  expect timeouts.recommend("op") == Recommendation { timeout: 700.001ms, status: :not_reached }
+}
+
+test "a call with no time left, or less than min, is refused and changes nothing" {
+  var fresh = Timeouts.new(policy), due = with_trial_due()
+  for time_left in [0s, -1ms, -forever, 1us, 9.999ms] {
+    expect fresh.grant_within("op", time_left) fails TooLittleTime { .. }
+    expect due.grant_within("op", time_left) fails TooLittleTime { .. }
+  }
+
+  expect fresh.kinds().is_empty()
+  expect due.save() == with_trial_due().save()
+  expect due.grant("op") == trial(100ms)
+  expect fresh.grant_within("op", 10ms) == ordinary(10ms)
+}
+
+test "a refusal says why" {
+  (time_left, reason) = each(
+    (0s, "a call with 0s left has no time to run"),
+    (-1ms, "a call with -1ms left has no time to run"),
+    (5ms, "a call with 5ms left has no time for the minimum timeout of 10ms"),
+  )
+
+  var timeouts = Timeouts.new(policy), said = ""
+  _ = timeouts.grant_within("op", time_left) catch e { said = "{e}" }
+  expect said == reason
+}
+
+test "at max no trial waits, so short calls count as plain ones do" {
+  var short = Timeouts.new(Policy { ..policy, initial: none }), plain = copy short
+  for _ in 0..100 {
+    expect short.grant_within("op", 30ms) == ordinary(30ms)
+    expect plain.grant("op") == ordinary(60s)
+    expect short.save() == plain.save()
+  }
+}
+
+test "a plain grant has no limit but max, even if that's beyond `forever`" {
+  var timeouts = Timeouts.new(Policy { ..policy, initial: forever * 2, max: forever * 3 })
+  grants = plain_grants(edit timeouts, 65)
+  expect grants[0] == ordinary(forever * 2)
+  expect trials_in(grants) == [20, 53, 65].map(place => (place, forever * 3))
+}
+
+const eager = Policy { ..policy, min_calls: 1 }
+
+// Asks until it gets a trial, and returns its length. Nothing is reported.
+fn next_trial(edit timeouts: Timeouts, time_left: Duration) -> Duration {
+  for _ in 0..40 {
+    grant = timeouts.grant_within("op", time_left)
+    if grant.is_trial { return grant.timeout }
+  }
+
+  panic("no trial came")
+}
+
+test "a shortened trial that's reported late counts only for what it was granted" {
+  var timeouts = Timeouts.new(eager)
+  expect next_trial(edit timeouts, 80ms) == 80ms
+  timeouts.report("op", :timed_out, 5s)
+  expect next_trial(edit timeouts, 1h) == 160ms
+}
+
+test "a shortened trial doesn't undo the climb so far" {
+  var timeouts = Timeouts.new(eager)
+  for (time_left, length) in [(1h, 100ms), (1h, 200ms), (1h, 400ms), (60ms, 60ms), (1h, 800ms)] {
+    expect next_trial(edit timeouts, time_left) == length
+    timeouts.report("op", :timed_out, length)
+  }
+}
+
+test "a trial in flight counts for no more than a shortened one that was granted after it" {
+  var timeouts = Timeouts.new(eager)
+  expect next_trial(edit timeouts, 1h) == 100ms
+  expect next_trial(edit timeouts, 60ms) == 60ms
+  timeouts.report("op", :timed_out, 60ms)
+  timeouts.report("op", :timed_out, 100ms)
+  expect next_trial(edit timeouts, 1h) == 120ms
+}
