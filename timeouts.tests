@@ -59,7 +59,14 @@ test "a negative time is refused, and isn't learned from" {
 }
 
 type Kind = search | upload
-type Step = ask(Kind) | tell(Kind, Outcome, Millis) | drop(Kind) | restart | deploy(Seed)
+
+type Step =
+  | ask(Kind)
+  | ask_within(Kind, Millis)
+  | tell(Kind, Outcome, Millis)
+  | drop(Kind)
+  | restart
+  | deploy(Seed)
 
 // Picks the policy that a deploy restores under.
 type Seed = Int
@@ -119,6 +126,35 @@ fn Plain.trial(self, policy: Policy) -> Duration {
   min(longest * policy.trial_factor, policy.max)
 }
 
+fn Plain.grant(edit self, policy: Policy) -> Grant {
+  @is_held = true
+  @grants += 1
+  is_trial = @schedule.next_is_trial(policy.trial_share) and @answer.timeout < policy.max
+  timeout = if is_trial { @trial(policy) } else { @answer.timeout }
+  if is_trial {
+    @trials += 1
+    @latest_trial = timeout
+  }
+
+  expect @trials * 1_000_000 <= @grants * policy.trial_share.units
+  Grant { timeout, is_trial, status: @answer.status }
+}
+
+// Makes a plain grant, and takes it back if it's a trial that the call can't use.
+fn Plain.grant_within(edit self, policy: Policy, time_left: Duration) -> Grant {
+  before = copy self
+  var grant = @grant(policy)
+  grant.timeout = min(grant.timeout, time_left)
+  if grant.is_trial and time_left <= @answer.timeout {
+    self = before
+    grant.is_trial = false
+  }
+
+  @is_held = true
+  if grant.is_trial { @latest_trial = grant.timeout }
+  grant
+}
+
 fn Plain.change_policy(edit self, before: Policy, after: Policy) {
   @calls = copy @calls.last_items(min(before.window, after.window))
   var previous = min(max(@answer.timeout, after.min), after.max)
@@ -138,22 +174,15 @@ fn compare(first_policy: Policy, steps: [Step]) {
   var timeouts = Timeouts.new(policy), plain = [Plain.new(policy), Plain.new(policy)]
   for step in steps {
     match step {
-      :ask(kind) => {
-        edit past = plain[Int(kind)]
-        grant = timeouts.grant(kind.name)
-        past.is_held = true
-        past.grants += 1
-        is_due = past.schedule.next_is_trial(policy.trial_share)
-        expect grant.is_trial == (is_due and past.answer.timeout < policy.max)
-        if grant.is_trial {
-          past.trials += 1
-          past.latest_trial = grant.timeout
+      :ask(kind) => expect timeouts.grant(kind.name) == plain[Int(kind)].grant(policy)
+      :ask_within(kind, millis) => {
+        time_left = millis * 1ms
+        if time_left < policy.min {
+          expect timeouts.grant_within(kind.name, time_left) fails TooLittleTime { .. }
+        } else {
+          expect timeouts.grant_within(kind.name, time_left)
+            == plain[Int(kind)].grant_within(policy, time_left)
         }
-
-        expect past.trials * 1_000_000 <= past.grants * policy.trial_share.units
-        expect grant.timeout
-          == if grant.is_trial { past.trial(policy) } else { past.answer.timeout }
-        expect grant.status == past.answer.status
       }
       :tell(kind, outcome, millis) => {
         edit past = plain[Int(kind)]
@@ -269,6 +298,27 @@ test "it agrees with the model across restarts and changes of policy" (
     steps.push(step)
     if rng.chance(0.2) { steps.push(:restart) }
     if rng.chance(0.05) { steps.push(:deploy(rng.below(1_000_000))) }
+  }
+
+  compare(policy, steps)
+}
+
+test "it agrees with the model when calls say how much time they have left" (
+  window: WindowSize,
+  seed: Int,
+) {
+  var rng = random.new(seed), steps = List<Step>()
+  policy = random_policy(edit rng, window)
+  deadlines = rng.float()
+  for step in random_steps(edit rng, window) {
+    if step is :ask(kind) and rng.chance(deadlines) {
+      steps.push(:ask_within(kind, rng.below(13)))
+    } else {
+      steps.push(step)
+    }
+
+    if rng.chance(0.1) { steps.push(:restart) }
+    if rng.chance(0.02) { steps.push(:deploy(rng.below(1_000_000))) }
   }
 
   compare(policy, steps)

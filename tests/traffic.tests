@@ -151,7 +151,7 @@ test "a burst's fastest calls lower the timeout, until its slow ones are reporte
   expect traffic.recommended() == Recommendation { timeout: 90.001ms, status: :on_target }
 }
 
-shared port Learned = Timeouts { grant, report, recommend, curve, save }
+shared port Learned = Timeouts { grant, grant_within, report, recommend, curve, save }
 
 test "tasks that time their own calls never have a cutoff counted as a finish" {
   // The simulation resumes tasks a little late, and `min` leaves room for that.
@@ -198,6 +198,42 @@ test "a save holds just the calls reported so far, while other tasks have calls 
       expect Timeouts.restore(policy, Learned.save()).recommend("op") == Learned.recommend("op")
     }
   })
+}
+
+test "of the tasks that ask at once, just one that has time for it gets a waiting trial" {
+  simulate(only: [], () => {
+    with Learned = Timeouts.new(Policy { ..policy, initial: 50ms }) {
+      for _ in 0..19 { _ = Learned.grant("op") }
+      granted = tasks.map_index(24, max_tasks: 8, turn => {
+        _ = tasks.sleep(turn % 3 * 1ms)
+        Learned.grant_within("op", if turn % 6 == 5 { 80ms } else { 30ms }).timeout
+      })
+
+      expect granted.sorted() == List.filled(20, 30ms) + [50ms, 50ms, 50ms, 80ms]
+    }
+  })
+}
+
+test "no trial is wasted when half of the calls have less time left than the timeout" {
+  var timeouts = Timeouts.new(Policy { min: 10ms, max: 60s, initial: 200ms })
+  var rng = random.new(each(1..=2)), trials = 0
+  for _ in 0..5000 {
+    time_left = if rng.chance(0.5) { 100ms } else { 1s }
+    grant = timeouts.grant_within("op", time_left)
+    expect grant.timeout <= time_left
+    if grant.is_trial {
+      expect time_left == 1s
+      trials += 1
+    }
+
+    needed = up_to(edit rng, 200ms)
+    outcome: Outcome = if needed < grant.timeout { :finished } else { :timed_out }
+    timeouts.report("op", outcome, min(needed, grant.timeout))
+  }
+
+  // Each trial waits for one short call on average, so about one grant in 21 is a trial.
+  expect 230 <= trials <= 245
+  expect 190ms <= timeouts.recommend("op").timeout <= 200ms
 }
 
 test "a call that always takes the same time isn't cut off by the timeout that it taught" {
