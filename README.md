@@ -43,6 +43,7 @@ demo/main.stet shares one `Timeouts` among several tasks, and follows a service 
 |-|-|
 | `Timeouts.new(policy)` | Fails with a `PolicyError` that names a setting which can't work. |
 | `grant(kind)` | Returns `{ timeout, is_trial, status }` for one call. Ask once for each call. |
+| `grant_within(kind, time_left)` | Takes the place of `grant` for a call that has a deadline. It fails with `TooLittleTime` if `time_left` is less than `min`. |
 | `report(kind, outcome, elapsed)` | Learns from a call that ended. It fails only if `elapsed` is negative. |
 | `recommend(kind)` | Returns `{ timeout, status }`, and never a trial. |
 | `curve(kind)` | Returns the curve's points, with the estimated share completed at each. |
@@ -120,6 +121,48 @@ There are two limits:
 - Each copy that's restored from one save goes on as the original would have. So the trial share holds for each copy's whole history, and not for their sum.
 
 A save takes about 7 bytes a call. For a window of 100,000 calls, or 200 kinds of 1,000, we measured about 5 ms to save and 15 ms to restore.
+
+## With a deadline
+If a call is made for a request that has its own deadline, say how much time it has left.
+
+```stet
+import scope/timeouts { Outcome, Policy, Timeouts }
+import tasks
+
+fn search() -> Text {
+  if tasks.sleep(20ms) is not :woke { fail NoAnswer {} }
+  "results"
+}
+
+fn main() {
+  var timeouts = Timeouts.new(Policy { min: 5ms, max: 2s, initial: 40ms })
+  deadline = Clock.monotonic() + 50ms
+  for _ in 0..4 {
+    start = Clock.monotonic()
+    grant = timeouts.grant_within("search", deadline - start) catch e {
+      Console.print("{e}")  // The call isn't made, so there's nothing to report.
+      break
+    }
+
+    ended = tasks.within(grant.timeout, () => some(search()) catch _ { none })
+    outcome: Outcome = match ended {
+      :whole(some(_)) => :finished
+      :whole(none) => :canceled
+      :cut_short(_) => if tasks.is_canceled() { :canceled } else { :timed_out }
+    }
+
+    timeouts.report("search", outcome, Clock.monotonic() - start)
+    Console.print("{grant.timeout}, {outcome}")  // 40ms, then about 30ms and 10ms.
+  }
+}
+```
+
+In a task that already has a deadline, pass `tasks.deadline_left()`. You can mix `grant` and `grant_within` for one kind, and reports are the same for both.
+
+- The call gets the timeout that `grant` would give it, or its time left if that's shorter. The recommendation doesn't move. The status is still the recommended timeout's, so `:on_target` doesn't say that a shortened one is enough.
+- A trial that's shortened is still a trial, so long as it's longer than the recommended timeout. Its length is what was granted, so trials climb only as far as each call's time left allows.
+- If a call would have been a trial, but has no more time left than the recommended timeout, it isn't one. That grant doesn't count toward when trials fall due, so the trial waits for the kind's next grant, and the later ones are put back too.
+- A time left of zero or less is refused. So is any other below `min`, since no timeout within your bounds would fit it. A refusal changes nothing.
 
 ## Policy
 | Setting | Default | Meaning |

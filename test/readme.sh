@@ -1,7 +1,7 @@
 #!/bin/sh
-# People copy README.md's examples. The first has to report every call that it's granted, and the
-# second has to keep what it learned. This takes them from the README itself, and tries them in a
-# new project. It runs in the package's folder.
+# People copy README.md's examples. The first has to report every call that it's granted, the
+# second has to keep what it learned, and the third has to meet its deadline. This takes them from
+# the README itself, and tries them in a new project. It runs in the package's folder.
 set -eu
 
 package=$PWD
@@ -19,18 +19,14 @@ write_example() {
     "$package/README.md" | sed "$@" > main.stet
 }
 
-# Expects the example to run to its end, and print a recommendation and its curve's counts. It's run
-# by a test, where time is simulated, so that a busy machine can't change which calls finish.
-expect_run() {
-  policy=$1 printed=$2
-  write_example 1 -e "s/Policy { min/Policy { ${policy}min/" -e '/Console.print/a\
-  curve = timeouts.curve("search")\
-  Console.print("{curve.sum(at => at.finished)} finished, {curve.sum(at => at.cut_off)} cut off")'
-
+# Expects main.stet to run to its end, and print this. It's run by a test, where time is simulated,
+# so that a busy machine can't change which calls finish.
+expect_output() {
+  printed=$1
   cat > main.tests <<TEST
 import system { FakeLog, FakeStdout }
 
-test "README.md's example reports every call" {
+test "README.md's example prints what it should" {
   var stdout = FakeStdout.new()
   code = with Console = edit stdout, Log = FakeLog.new() { main() }
   expect code == 0
@@ -38,6 +34,16 @@ test "README.md's example reports every call" {
 }
 TEST
   stet test main.tests
+}
+
+# Expects the first example to print a recommendation and its curve's counts.
+expect_run() {
+  policy=$1 printed=$2
+  write_example 1 -e "s/Policy { min/Policy { ${policy}min/" -e '/Console.print/a\
+  curve = timeouts.curve("search")\
+  Console.print("{curve.sum(at => at.finished)} finished, {curve.sum(at => at.cut_off)} cut off")'
+
+  expect_output "$printed"
 }
 
 expect_run '' '20.001ms, on_target\n50 finished, 0 cut off\n'
@@ -63,3 +69,6 @@ printf x >> timeouts.save
 test "$(./job 2> log)" = 100ms
 grep 'starting afresh' log
 test "$(./job && ./job)" = "$(printf '100ms\n20.001ms')"
+
+write_example 3 -e ''
+expect_output '40ms, finished\n30ms, finished\n10ms, timed_out\na call with 0s left has no time to run\n'
