@@ -7,7 +7,7 @@ import ./curve { is_first_to_reach }
 import ./envelope
 import ./learner
 import ./textbook
-import ./timeouts { Outcome, Policy, SaveError, Timeouts }
+import ./timeouts { Grant, Outcome, Policy, SaveError, Timeouts }
 import ./trials { TrialBudget }
 
 // A recommendation is the one that the textbook's curve gives for the calls that were reported.
@@ -48,6 +48,32 @@ pub proof fn on_target_beats_the_deadline(timeouts: Timeouts, kind: Str) {
   }
 
   follows_the_textbook(timeouts, kind, answer.timeout)
+}
+
+// A time left only shortens a grant, or keeps a trial for later. This asks two equal sets for a
+// grant, one with a time left and one without, and returns them in that order.
+pub fn with_and_without_time_left(
+  edit fitted: Timeouts,
+  edit plain: Timeouts,
+  kind: Str,
+  time_left: Duration,
+) -> (Grant, Grant) {
+  proved require identical(fitted, plain)
+  spec has_room = time_left > (old plain).recommend(kind).timeout
+  claim fails == (time_left < plain.policy.min)
+  claim if succeeds and result is (grant, usual) {
+    grant.timeout == min(usual.timeout, time_left)
+      and grant.status == usual.status
+      and grant.is_trial == (usual.is_trial and has_room)
+      and fitted.trials(kind)
+        == if usual.is_trial and not has_room {
+          (old plain).trials(kind)
+        } else {
+          plain.trials(kind)
+        }
+  }
+
+  (fitted.grant_within(kind, time_left), plain.grant(kind))
 }
 
 pub type Step = grant(Text) | report(Text, Outcome, Duration) | forget(Text) | restart

@@ -101,6 +101,25 @@ pub fn Timeouts.grant(edit self, kind: Str) -> Grant {
 // timeout, the trial waits for the kind's next grant. Don't make or report a call that's refused.
 pub fn Timeouts.grant_within(edit self, kind: Str, time_left: Duration) -> Grant
     fails TooLittleTime {
+  spec recommended = (old self).recommend(kind)
+  claim fails == (time_left <= 0s or time_left < @policy.min)
+  claim if fails { identical(self, old self) } else { @holds(kind) }
+  claim if succeeds {
+    result.timeout <= time_left and @policy.min <= result.timeout <= @policy.max
+  }
+
+  claim if succeeds { result.status == recommended.status }
+
+  // No trial is spent on a call that can't see beyond the recommended timeout.
+  claim if succeeds { result.is_trial == (result.timeout > recommended.timeout) }
+
+  claim @recommend(kind) == recommended
+  claim @longest_cutoff(kind) == (old self).longest_cutoff(kind)
+  claim @history(kind) == (old self).history(kind)
+  claim @latest_trial(kind)
+    == if succeeds and result.is_trial { result.timeout } else { (old self).latest_trial(kind) }
+  claim changes_only(kind, old self, self)
+
   if time_left < @policy.min { fail TooLittleTime { time_left, min: @policy.min } }
   @learners.get_or_insert_by(kind, () => Learner.new(@policy)).grant(time_left)
 }
