@@ -76,12 +76,35 @@ pub fn with_and_without_time_left(
   (fitted.grant_within(kind, time_left), plain.grant(kind))
 }
 
-pub type Step = grant(Text) | report(Text, Outcome, Duration) | forget(Text) | restart
+pub type Step = grant(Text, Duration?) | report(Text, Outcome, Duration) | forget(Text) | restart
+
+// Takes a `:grant` step, which may say how much time its call has left.
+fn ask(edit timeouts: Timeouts, kind: Str, time_left: Duration?) -> Grant {
+  claim fails == is_refused(time_left, old timeouts.policy)
+  claim if succeeds and result.is_trial and result.status is :not_reached {
+    result.timeout > timeouts.longest_cutoff(kind)
+      or result.timeout == timeouts.policy.max
+      or time_left == result.timeout
+  }
+
+  if time_left is some(left) { timeouts.grant_within(kind, left) } else { timeouts.grant(kind) }
+}
+
+spec fn is_refused(time_left: Duration?, policy: Policy) -> Bool {
+  time_left is some(left) and left < policy.min
+}
+
+spec fn is_grant_of(step: Step, kind: Str, policy: Policy) -> Bool {
+  step is :grant(name, time_left) and name == kind and not is_refused(time_left, policy)
+}
 
 // How many timeouts were granted for one kind, and how many were longer than the recommended one.
 pub data Tally {
   grants: Size,
   long: Size,
+
+  // How many were for a call that had no more time left than the recommended timeout.
+  hurried: Size,
 
   // Whether the kind was forgotten, or got a grant while its timeout was `max`.
   was_interrupted: Bool,
@@ -102,27 +125,33 @@ pub fn tally_from_start(policy: Policy, steps: [Step], kind: Str) -> Tally {
 pub fn tally(edit timeouts: Timeouts, steps: [Step], kind: Str) -> Tally {
   spec share = old timeouts.policy.trial_share.units
   spec saved = (old timeouts).credit(kind)
-  claim result.grants == steps.count(step => step is :grant(name) and name == kind)
+  claim result.grants == steps.count(step => is_grant_of(step, kind, old timeouts.policy))
   claim result.long * 1_000_000 <= result.grants * share + saved
   claim result.long * 1_000_000 < result.grants * share + 2_000_000
 
-  // And they do come. Unless it was interrupted, a stretch is fewer than two short of its share.
-  claim result.was_interrupted or result.long * 1_000_000 > result.grants * share - 2_000_000
+  // And they do come. Unless it was interrupted, a stretch is fewer than two short of its share of
+  // the grants that weren't hurried. A call that gives no time left is never hurried.
+  claim result.was_interrupted
+    or result.long * 1_000_000 > (result.grants - result.hurried) * share - 2_000_000
+  claim result.hurried <= steps.count(step => step is :grant(name, some(_)) and name == kind)
 
-  var grants = 0, long = 0, was_interrupted = false
+  var grants = 0, long = 0, hurried = 0, was_interrupted = false
   for at, step in steps {
     invariant timeouts.policy == old timeouts.policy
-    invariant grants == steps[..at].count(done => done is :grant(name) and name == kind)
+    invariant grants == steps[..at].count(done => is_grant_of(done, kind, old timeouts.policy))
     invariant long * 1_000_000 + timeouts.credit(kind) <= grants * share + saved
-    invariant was_interrupted or long * 1_000_000 + timeouts.credit(kind) == grants * share + saved
+    invariant was_interrupted
+      or long * 1_000_000 + timeouts.credit(kind) >= (grants - hurried) * share + saved
+    invariant hurried <= steps[..at].count(done => done is :grant(name, some(_)) and name == kind)
 
     match step {
-      :grant(name) => {
+      :grant(name, time_left) => {
         recommended = timeouts.recommend(name).timeout
-        granted = timeouts.grant(name).timeout
+        grant = ask(edit timeouts, name, time_left) catch _ { continue }
         if name != kind { continue }
         grants += 1
-        if granted > recommended { long += 1 }
+        if grant.timeout > recommended { long += 1 }
+        if time_left is some(left) and left <= recommended { hurried += 1 }
         if recommended == timeouts.policy.max { was_interrupted = true }
       }
       :report(name, outcome, elapsed) => timeouts.report(name, outcome, elapsed) catch _ {}
@@ -134,7 +163,7 @@ pub fn tally(edit timeouts: Timeouts, steps: [Step], kind: Str) -> Tally {
     }
   }
 
-  Tally { grants, long, was_interrupted }
+  Tally { grants, long, hurried, was_interrupted }
 }
 
 // How far one kind's timeouts went, beside how long its calls had been seen to need.
@@ -171,11 +200,11 @@ pub fn reach_from_start(policy: Policy, steps: [Step], kind: Str) -> Reach {
     }
 
     match step {
-      :grant(name) => {
-        granted = timeouts.grant(name).timeout
+      :grant(name, time_left) => {
+        grant = ask(edit timeouts, name, time_left) catch _ { continue }
         if name != kind { continue }
         grants += 1
-        if granted > max(first, longest_finish + 1us) { speculative += 1 }
+        if grant.timeout > max(first, longest_finish + 1us) { speculative += 1 }
       }
       :report(name, outcome, elapsed) => {
         before = timeouts.recommend(kind).timeout
@@ -192,6 +221,9 @@ pub fn reach_from_start(policy: Policy, steps: [Step], kind: Str) -> Reach {
   Reach { highest_rise, longest_finish, grants, speculative }
 }
 
+// What a trial was granted, and the time left that it was asked for with.
+pub data Trial { length: Duration, time_left: Duration? }
+
 // Trials keep climbing, whatever the window. This reports that a kind's latest trial timed out,
 // takes the steps, and returns the kind's next trial. It's none if there's no such trial, or the
 // kind didn't stay `:not_reached` until then.
@@ -200,11 +232,11 @@ pub fn trial_after_timeout(
   elapsed: Duration,
   steps: [Step],
   kind: Str,
-) -> Duration? {
+) -> Trial? {
   spec latest = (old timeouts).latest_trial(kind)
   claim fails == (elapsed < 0s)
   claim if succeeds and elapsed >= latest and result is some(next) {
-    next > latest or next == timeouts.policy.max
+    next.length > latest or next.length == timeouts.policy.max or next.time_left == next.length
   }
 
   timeouts.report(kind, :timed_out, elapsed)
@@ -215,9 +247,9 @@ pub fn trial_after_timeout(
 
     if timeouts.recommend(kind).status is not :not_reached { return none }
     match step {
-      :grant(name) => {
-        grant = timeouts.grant(name)
-        if name == kind and grant.is_trial { return grant.timeout }
+      :grant(name, time_left) => {
+        grant = ask(edit timeouts, name, time_left) catch _ { continue }
+        if name == kind and grant.is_trial { return Trial { length: grant.timeout, time_left } }
       }
       :report(name, outcome, ran) => timeouts.report(name, outcome, ran) catch _ {}
       :forget(name) => timeouts.forget(name)

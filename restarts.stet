@@ -55,7 +55,9 @@ pub fn restarts_go_unnoticed(start: Timeouts, steps: [Step], kind: Str) -> Bool 
     invariant are_alike(broken, unbroken)
 
     match step {
-      :grant(name) => if not grant_both(edit broken, edit unbroken, name) { return false }
+      :grant(name, time_left) => {
+        if not grant_both(edit broken, edit unbroken, name, time_left) { return false }
+      }
       :report(name, outcome, elapsed) => if elapsed >= 0s {
         report_both(edit broken, edit unbroken, name, outcome, elapsed)
       }
@@ -74,11 +76,13 @@ pub fn restarts_go_unnoticed(start: Timeouts, steps: [Step], kind: Str) -> Bool 
     and broken.kinds() == unbroken.kinds()
 }
 
-fn grant_both(edit a: Timeouts, edit b: Timeouts, kind: Str) -> Bool {
+fn grant_both(edit a: Timeouts, edit b: Timeouts, kind: Str, time_left: Duration?) -> Bool {
   proved require are_alike(a, b)
   claim result and are_alike(a, b)
 
-  a.grant(kind) == b.grant(kind)
+  from_a = some(ask(edit a, kind, time_left)) catch _ { none }
+  from_b = some(ask(edit b, kind, time_left)) catch _ { none }
+  from_a == from_b
 }
 
 fn report_both(edit a: Timeouts, edit b: Timeouts, kind: Str, outcome: Outcome, elapsed: Duration) {

@@ -112,6 +112,9 @@ pub fn Timeouts.grant_within(edit self, kind: Str, time_left: Duration) -> Grant
 
   // No trial is spent on a call that can't see beyond the recommended timeout.
   claim if succeeds { result.is_trial == (result.timeout > recommended.timeout) }
+  claim if succeeds and result.is_trial {
+    learner.is_trial_length(result.timeout, recommended, @longest_cutoff(kind), @policy, time_left)
+  }
 
   claim @recommend(kind) == recommended
   claim @longest_cutoff(kind) == (old self).longest_cutoff(kind)
