@@ -178,18 +178,20 @@ In a task that already has a deadline, pass `tasks.deadline_left()`. You can mix
 The curve is an estimate. It assumes that a call which was cut off would have gone on like the others that ran that long, and it can't resolve a target finer than its window, so 0.999 needs a window of several thousand. A report takes time in proportion to the window: we measured about 7 µs at 1,000 calls, and 0.7 ms at 100,000.
 
 ## What's proved
-Each of these holds for any policy that's accepted, and any calls, reported in any order, with any restarts under that policy among them. A kind's "latest calls" are the last `window` that were reported, or were kept by a restore.
+Each of these holds for any policy that's accepted, and any calls, with or without a time left, reported in any order, with any restarts under that policy among them. A kind's "latest calls" are the last `window` that were reported, or were kept by a restore.
 
 - A call that timed out or was canceled is never counted as finishing, either in a recommendation or in the points that `curve` returns.
 - The status and the timeout are exactly those in the table above, by the textbook's Kaplan-Meier formula, with ties and with no rounding. So when the curve doesn't reach the target, the answer is `:not_reached` or `:too_few_calls`, and when it's `:on_target`, the timeout is the shortest in your bounds before which the curve meets the target. A new or forgotten kind starts at `initial`.
 - A report only shrinks the timeout to one that's `:on_target`, and never raises it more than 1 µs past the slowest of the kind's latest calls that finished.
 - `curve` has one point for each time at which one of the latest calls ended, in order, with the exact counts. `completed` is the Kaplan-Meier product of those counts, worked out in floats. It stays from 0 to 1, never falls, and is exactly level where no call finished.
-- Every timeout is within your bounds, even a trial's. A trial gets exactly the length given above while the status is `:not_reached`, and otherwise `trial_factor` times the recommended timeout, up to `max`. Any other grant gets the recommended one.
+- Every timeout is within your bounds, even a trial's. From `grant`, a trial gets exactly the length given above while the status is `:not_reached`, and otherwise `trial_factor` times the recommended timeout, up to `max`. Any other call gets the recommended one.
+- `grant_within` never grants more than the time left. It gives the timeout that `grant` would, or the time left if that's shorter, with the same status. It refuses just those calls that have less than `min` left. Neither call moves the recommendation.
+- No trial goes to a call that has no more time left than the recommended timeout. If `grant` would have given that call one, the grant doesn't count toward when trials fall due. Every other grant counts as it would from `grant`, and is a trial just when it would have been.
 - From the start, the grants that are longer than the recommended timeout never exceed `trial_share` of a kind's grants. Any later stretch has fewer than two beyond its share.
 - However many calls hang, at most `trial_share` of a kind's grants are both longer than `initial` and more than 1 µs past every call that had finished.
-- Trials do come. While a kind's timeout is below `max` and it isn't forgotten, any stretch is fewer than two short of its share.
-- While a kind stays `:not_reached`, once its latest trial is reported as timed out at its timeout or later, the next trial is longer or is `max`, whatever the window.
-- Nothing done to one kind changes another, and a refused report changes nothing.
+- Trials do come. While a kind's timeout is below `max` and it isn't forgotten, any stretch is fewer than two short of its share, leaving out the calls that had no more time left than the recommended timeout.
+- While a kind stays `:not_reached`, once its latest trial is reported as timed out at its timeout or later, the next trial is longer, or is `max` or all of its call's time left, whatever the window.
+- Nothing done to one kind changes another, and a refused grant or report changes nothing.
 - `kinds` lists just the kinds that have had a grant or an accepted report and weren't then forgotten, once each, in the order of their bytes.
 - A policy is refused only if it breaks a rule that a `PolicyError` names, and is always refused if it does. `restore` refuses it whatever the save is.
 - The demo's `timed_search` reports every call that it's granted, even one that fails. The first example never ends with a grant that has no report after it. test/readme.sh proves that, and also runs the example and counts its reports.
@@ -206,11 +208,12 @@ The proofs are about the calls as they're reported. They can't tell whether you 
 ## What's only tested
 - That a point's `completed` is close to the exact fraction: within 1e-12, for up to 1,000 calls.
 - That the timeout settles near the true quantile and follows a service that changes. This is tested with calls that are reported at once, and with calls that overlap, are reported out of order and run up to 2 ms over.
+- That programs which never give a time left get their trials at the same grants as in earlier versions.
 - That trials reach every place in a repeating pattern of calls.
 - That tasks can share one `Timeouts` through a port, and save it while calls are in flight.
 - That a save in today's format still opens, and that an unknown mark is `:unknown_format`.
 - That saving and restoring large sets take under a second (test/speed.stet).
 - That a restore makes no room for sizes that a save only claims. Its memory was measured by hand, and the worst that we found was 14 times the size of the save.
-- The wording of errors, that `new` and `restore` pass on the right one, the second example, and the rest of the demo.
+- The wording of errors, that `new` and `restore` pass on the right one, the second and third examples, and the rest of the demo.
 
 The whole package is also compared with a plain model, under random policies with windows from 1 to 24, across restarts and changes of policy, and at the default window of 1,000. The curve is compared with a published one.
