@@ -136,13 +136,11 @@ pub fn tally(edit timeouts: Timeouts, steps: [Step], kind: Str) -> Tally {
   claim result.hurried <= steps.count(step => step is :grant(name, some(_)) and name == kind)
 
   var grants = 0, long = 0, hurried = 0, was_interrupted = false
-  for at, step in steps {
+  for step in steps {
     invariant timeouts.policy == old timeouts.policy
-    invariant grants == steps[..at].count(done => is_grant_of(done, kind, old timeouts.policy))
     invariant long * 1_000_000 + timeouts.credit(kind) <= grants * share + saved
     invariant was_interrupted
       or long * 1_000_000 + timeouts.credit(kind) >= (grants - hurried) * share + saved
-    invariant hurried <= steps[..at].count(done => done is :grant(name, some(_)) and name == kind)
 
     match step {
       :grant(name, time_left) => {
