@@ -208,7 +208,7 @@ The proofs are about the calls as they're reported. They can't tell whether you 
 ## What's only tested
 - That a point's `completed` is close to the exact fraction: within 1e-12, for up to 1,000 calls.
 - That the timeout settles near the true quantile and follows a service that changes. This is tested with calls that are reported at once, and with calls that overlap, are reported out of order and run up to 2 ms over.
-- That programs which never give a time left get their trials at the same grants as in earlier versions.
+- That programs which never give a time left get their trials at the same grants as in earlier versions. The test has the first three, at the default share.
 - That trials reach every place in a repeating pattern of calls.
 - That tasks can share one `Timeouts` through a port, and save it while calls are in flight.
 - That a save in today's format still opens, and that an unknown mark is `:unknown_format`.
