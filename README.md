@@ -164,6 +164,10 @@ In a task that already has a deadline, pass `tasks.deadline_left()`. You can mix
 - If a call would have been a trial, but has no more time left than the recommended timeout, it isn't one. That grant doesn't count toward when trials fall due, so the trial waits for the kind's next grant, and the later ones are put back too.
 - A time left of zero or less is refused. So is any other below `min`, since no timeout within your bounds would fit it. A refusal changes nothing.
 
+Short deadlines can keep trials from finding a slow call. REVIEWS.md has a case of each of these:
+- If a kind's calls come in a repeating pattern, and some have no time for a trial, others may never get one, however much time they have. Give each call in the pattern its own kind.
+- A trial that's still running when a shorter one is granted counts only for the shorter length. So if a kind is busy, and most of its calls have little time left, a climb that would take seconds can take minutes.
+
 ## Policy
 | Setting | Default | Meaning |
 |-|-|-|
@@ -181,16 +185,17 @@ The curve is an estimate. It assumes that a call which was cut off would have go
 Each of these holds for any policy that's accepted, and any calls, with or without a time left, reported in any order, with any restarts under that policy among them. A kind's "latest calls" are the last `window` that were reported, or were kept by a restore.
 
 - A call that timed out or was canceled is never counted as finishing, either in a recommendation or in the points that `curve` returns.
-- The status and the timeout are exactly those in the table above, by the textbook's Kaplan-Meier formula, with ties and with no rounding. So when the curve doesn't reach the target, the answer is `:not_reached` or `:too_few_calls`, and when it's `:on_target`, the timeout is the shortest in your bounds before which the curve meets the target. A new or forgotten kind starts at `initial`.
-- A report only shrinks the timeout to one that's `:on_target`, and never raises it more than 1 µs past the slowest of the kind's latest calls that finished.
+- The status and the recommended timeout are exactly those in the table of statuses, by the textbook's Kaplan-Meier formula, with ties and with no rounding. So when the curve doesn't reach the target, the status is `:not_reached` or `:too_few_calls`. When it's `:on_target`, the recommended timeout is the shortest in your bounds before which the curve meets the target. A new or forgotten kind starts at `initial`.
+- A report only shrinks the recommended timeout to one that's `:on_target`, and never raises it more than 1 µs past the slowest of the kind's latest calls that finished.
 - `curve` has one point for each time at which one of the latest calls ended, in order, with the exact counts. `completed` is the Kaplan-Meier product of those counts, worked out in floats. It stays from 0 to 1, never falls, and is exactly level where no call finished.
-- Every timeout is within your bounds, even a trial's. From `grant`, a trial gets exactly the length given above while the status is `:not_reached`, and otherwise `trial_factor` times the recommended timeout, up to `max`. Any other call gets the recommended one.
+- Every timeout is within your bounds, even a trial's.
+- `grant` gives the recommended timeout, unless the call is a trial. A trial gets `trial_factor` times that, up to `max`, except that while the status is `:not_reached` it climbs exactly as described under "Calls".
 - `grant_within` never grants more than the time left. It gives the timeout that `grant` would, or the time left if that's shorter, with the same status. It refuses just those calls that have less than `min` left. Neither call moves the recommendation.
 - No trial goes to a call that has no more time left than the recommended timeout. If `grant` would have given that call one, the grant doesn't count toward when trials fall due. Every other grant counts as it would from `grant`, and is a trial just when it would have been.
-- From the start, the grants that are longer than the recommended timeout never exceed `trial_share` of a kind's grants. Any later stretch has fewer than two beyond its share.
+- Counted from a kind's first grant, those that are longer than the recommended timeout never exceed `trial_share`. Counted from any later grant, they're less than two trials over that share.
 - However many calls hang, at most `trial_share` of a kind's grants are both longer than `initial` and more than 1 µs past every call that had finished.
-- Trials do come. While a kind's timeout is below `max` and it isn't forgotten, any stretch is fewer than two short of its share, leaving out the calls that had no more time left than the recommended timeout.
-- While a kind stays `:not_reached`, once its latest trial is reported as timed out at its timeout or later, the next trial is longer, or is `max` or all of its call's time left, whatever the window.
+- A kind does get its trials. While its timeout is below `max` and it isn't forgotten, any run of its grants is less than two trials short of its share. Calls with no more time left than the recommended timeout are left out of that count.
+- Trials climb while a kind stays `:not_reached`, whatever the window. If a trial runs for its whole timeout, and is reported as timed out before the next trial is granted, the next is longer, unless `max` or its call's time left limits it.
 - Nothing done to one kind changes another, and a refused grant or report changes nothing.
 - `kinds` lists just the kinds that have had a grant or an accepted report and weren't then forgotten, once each, in the order of their bytes.
 - A policy is refused only if it breaks a rule that a `PolicyError` names, and is always refused if it does. `restore` refuses it whatever the save is.
@@ -203,13 +208,15 @@ And of saves:
 - Whatever bytes you restore, under whatever policy, the call ends and doesn't panic, so long as memory doesn't run out. They're refused, or every timeout is within your new bounds and every status is true of the calls kept.
 - A save that's cut short, has bytes added at its end or has one byte changed is never accepted.
 
+It isn't proved that trials find a slow call. The proofs say how many trials there are and how long each is, but not that the calls which need one get one, or how fast trials climb when they overlap. Both can go wrong when calls give a time left (see "With a deadline").
+
 The proofs are about the calls as they're reported. They can't tell whether you report every call, or time it correctly, or whether the curve predicts your next calls. They assume the claims of Stet's own libraries.
 
 ## What's only tested
 - That a point's `completed` is close to the exact fraction: within 1e-12, for up to 1,000 calls.
-- That the timeout settles near the true quantile and follows a service that changes. This is tested with calls that are reported at once, and with calls that overlap, are reported out of order and run up to 2 ms over.
+- That the timeout settles near the true quantile and follows a service that changes. With `grant`, this is tested with calls that are reported at once, and with calls that overlap, are reported out of order and run up to 2 ms over. With `grant_within`, it's tested only with calls that are reported at once.
 - That programs which never give a time left get their trials at the same grants as in earlier versions. The test has the first three, at the default share.
-- That trials reach every place in a repeating pattern of calls.
+- That trials reach every place in a repeating pattern of calls, if none gives a time left.
 - That tasks can share one `Timeouts` through a port, and save it while calls are in flight.
 - That a save in today's format still opens, and that an unknown mark is `:unknown_format`.
 - That saving and restoring large sets take under a second (test/speed.stet).
