@@ -57,3 +57,26 @@ test "a save in format 1 says what its kinds started at" {
   restored = Timeouts.restore(Policy { ..policy, initial: 1s }, save_of(format_1))
   expect restored.recommend("down") == Recommendation { timeout: 1s, status: :not_reached }
 }
+
+// Its one kind had a trial that was shortened to 80ms, and then 50 calls timed out with 30ms left.
+const with_waiting_trial = """
+  74696d656f75747320310a5b0000000000000082bf34ddfb82f611f69e1950c31a90d00362426f70857e143d151a3ce2
+  4d66891950c382de3909bf1a60e3161a316e09a5020881aa8dc0a7b0193075c0a7b0193075c0a7b0193075c0a7b01930
+  75c0a7b01930751930751a803801f0da9815
+  """
+
+test "plain grants go on as they did from a save in which a trial was waiting" {
+  var restored = Timeouts.restore(policy, save_of(with_waiting_trial))
+  var places = List<Int>(), lengths = List<Duration>()
+  restored.report("op", :timed_out, 5s)
+  for place in 1..=30 {
+    grant = restored.grant("op")
+    restored.report("op", :timed_out, grant.timeout)
+    if not grant.is_trial { continue }
+    places.push(place)
+    lengths.push(grant.timeout)
+  }
+
+  expect places == [1, 3, 10, 12, 15, 21, 24, 30]
+  expect lengths == [160ms, 320ms, 640ms, 1.28s, 2.56s, 5.12s, 10.24s, 20.48s]
+}
