@@ -40,7 +40,9 @@ The owner has decided these, and README.md gives their limits:
 14. No bytes crash the program, or make it use memory out of proportion to their size.
 15. Later versions open today's saves.
 16. A call is never granted more than the time that it has left.
-17. If I never give a time left, every answer is as it was before I could give one.
+17. If I never give a time left, every answer is as it was before I could give one, even from an
+    earlier version's save.
+18. In a repeating pattern, calls with little time left never shut the others out of trials.
 
 ## Other rules that a user would notice
 - Trials come at uneven intervals, and the same calls always get the same ones.
@@ -57,5 +59,7 @@ The owner has decided these, and README.md gives their limits:
   under a larger one.
 - A saved timeout that equals the old starting timeout becomes the new one even if it was learned,
   as when a kind is on target at a `min` that's also `initial`.
+- A kind whose trial has had to wait keeps its drawn intervals, even if no later call gives a time
+  left, until it's forgotten or restored under another `trial_share`.
 - Two sets that hold the same things may save as different bytes, if their kinds came in another
   order.

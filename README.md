@@ -114,7 +114,7 @@ A changed policy applies at once. For each kind:
 - It keeps its latest trial's length. It keeps the wait that trials climb from, unless it's now `:on_target`.
 - If `trial_share` differs, trials fall due as for a new kind, and the share counts from there. Otherwise they fall due as they would have.
 
-A save is refused whole. The `SaveError` is `:unknown_format` if it begins with a mark that this version doesn't know, and otherwise `:damaged`, as when it's empty, cut short, added to or changed. Later versions will open today's saves. The checksum is for accidents, and doesn't stop someone who can write your saves from choosing your timeouts, within your bounds.
+A save is refused whole. The `SaveError` is `:unknown_format` if it begins with a mark that this version doesn't know, and otherwise `:damaged`, as when it's empty, cut short, added to or changed. Later versions will open today's saves. Earlier ones refuse a save as `:damaged` if one of its kinds has had a trial wait. The checksum is for accidents, and doesn't stop someone who can write your saves from choosing your timeouts, within your bounds.
 
 There are two limits:
 - A save is trusted however old it is.
@@ -161,11 +161,11 @@ In a task that already has a deadline, pass `tasks.deadline_left()`. You can mix
 
 - The call gets the timeout that `grant` would give it, or its time left if that's shorter. The recommendation doesn't move. The status is still the recommended timeout's, so `:on_target` doesn't say that a shortened one is enough.
 - A trial that's shortened is still a trial, so long as it's longer than the recommended timeout. Its length is what was granted, so trials climb only as far as each call's time left allows.
-- If a call would have been a trial, but has no more time left than the recommended timeout, it isn't one. That grant doesn't count toward when trials fall due, so the trial waits for the kind's next grant, and the later ones are put back too.
+- If a call would have been a trial, but has no more time left than the recommended timeout, it isn't one. The trial waits for the kind's next call that can use it. Calls earn their share of trials while it waits, but never a whole second trial.
+- Once a kind's trial has had to wait, its later ones fall due at intervals that are drawn from a fixed seed. So each call that has time for a trial has about a `trial_share` chance of one, or more, wherever it comes in a repeating pattern. The same calls still get the same trials.
 - A time left of zero or less is refused. So is any other below `min`, since no timeout within your bounds would fit it. A refusal changes nothing.
 
 Short deadlines can keep trials from finding a slow call. REVIEWS.md has a case of each of these:
-- If a kind's calls come in a repeating pattern, and some have no time for a trial, others may never get one, however much time they have. Give each call in the pattern its own kind.
 - A trial that's still running when a shorter one is granted counts only for the shorter length. So if a kind is busy, and most of its calls have little time left, a climb that would take seconds can take minutes.
 
 ## Policy
@@ -191,7 +191,7 @@ Each of these holds for any policy that's accepted, and any calls, with or witho
 - Every timeout is within your bounds, even a trial's.
 - `grant` gives the recommended timeout, unless the call is a trial. A trial gets `trial_factor` times that, up to `max`, except that while the status is `:not_reached` it climbs exactly as described under "Calls".
 - `grant_within` never grants more than the time left. It gives the timeout that `grant` would, or the time left if that's shorter, with the same status. It refuses just those calls that have less than `min` left. Neither call moves the recommendation.
-- No trial goes to a call that has no more time left than the recommended timeout. If `grant` would have given that call one, the grant doesn't count toward when trials fall due. Every other grant counts as it would from `grant`, and is a trial just when it would have been.
+- No trial goes to a call that has no more time left than the recommended timeout. If `grant` would have given that call one, the trial waits through any run of such grants, and goes to the first that has time for it. Every other grant counts toward trials as it would from `grant`, and is a trial just when it would have been.
 - Counted from a kind's first grant, those that are longer than the recommended timeout never exceed `trial_share`. Counted from any later grant, they're less than two trials over that share.
 - However many calls hang, at most `trial_share` of a kind's grants are both longer than `initial` and more than 1 µs past every call that had finished.
 - A kind does get its trials. While its timeout is below `max` and it isn't forgotten, any run of its grants is less than two trials short of its share. Calls with no more time left than the recommended timeout are left out of that count.

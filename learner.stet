@@ -132,9 +132,9 @@ pub fn Learner.grant(edit self, time_left: Duration? = none) -> Grant {
   Recommendation { timeout, status } = @recommendation
   longest = min(time_left else @policy.max, @policy.max)
 
-  // A trial that this call has no time for waits for the next. The call isn't counted, or a run of
-  // such calls would save up a burst of trials.
+  // A trial that this call has no time for waits for the next.
   if longest <= timeout < @policy.max and @trials.is_due(@policy.trial_share) {
+    @trials.keep_waiting(@policy.trial_share)
     return Grant { timeout: longest, is_trial: false, status }
   }
 

@@ -60,20 +60,46 @@ pub fn with_and_without_time_left(
 ) -> (Grant, Grant) {
   proved require identical(fitted, plain)
   spec has_room = time_left > (old plain).recommend(kind).timeout
+  spec earned = (old plain).credit(kind) + old plain.policy.trial_share.units
   claim fails == (time_left < plain.policy.min)
   claim if succeeds and result is (grant, usual) {
     grant.timeout == min(usual.timeout, time_left)
       and grant.status == usual.status
       and grant.is_trial == (usual.is_trial and has_room)
-      and fitted.trials(kind)
-        == if usual.is_trial and not has_room {
-          (old plain).trials(kind)
-        } else {
-          plain.trials(kind)
-        }
+      and if usual.is_trial and not has_room {
+        fitted.credit(kind) == min(earned, 1_999_999)
+      } else {
+        fitted.trials(kind) == plain.trials(kind)
+      }
   }
 
   (fitted.grant_within(kind, time_left), plain.grant(kind))
+}
+
+// A trial that's due waits for the next call that can use it. This asks for grants that have no
+// time for a trial, and then for one that has. It returns whether a plain grant would have been a
+// trial at the start, and whether that last one is.
+pub fn trial_after_hurry(
+  start: Timeouts,
+  kind: Str,
+  hurried: [Duration],
+  time_left: Duration?,
+) -> (Bool, Bool) {
+  spec recommended = start.recommend(kind).timeout
+  proved require every left in hurried { left <= recommended }
+  proved require if time_left is some(left) { left > recommended }
+  claim succeeds and if result.0 { result.1 }
+
+  var plain = copy start, fitted = copy start
+  was_due = plain.grant(kind).is_trial
+  for left in hurried {
+    invariant fitted.policy == start.policy and fitted.recommend(kind).timeout == recommended
+    invariant if was_due { fitted.trials(kind).is_due(start.policy.trial_share) }
+
+    _ = fitted.grant_within(kind, left) catch _ {}
+  }
+
+  (was_due, ask(edit fitted, kind, time_left).is_trial)
 }
 
 pub type Step = grant(Text, Duration?) | report(Text, Outcome, Duration) | forget(Text) | restart

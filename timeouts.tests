@@ -147,6 +147,8 @@ fn Plain.grant_within(edit self, policy: Policy, time_left: Duration) -> Grant {
   grant.timeout = min(grant.timeout, time_left)
   if grant.is_trial and time_left <= @answer.timeout {
     self = before
+    @schedule.keep_waiting(policy.trial_share)
+    @grants += 1
     grant.is_trial = false
   }
 

@@ -3,6 +3,7 @@
 // Each call earns its share of a trial, and a trial is only granted once it's been earned in full.
 
 import bytes { Bytes }
+import random
 import ./curve { Rate, million }
 
 // Each trial is held back by a different part of the gap between two. If trials came at a fixed
@@ -10,20 +11,29 @@ import ./curve { Rate, million }
 // golden ratio, whose multiples spread evenly over any cycle.
 const delay_step = 618_033
 
-// Both fields are in millionths of a trial.
-pub type TrialBudget { pub readonly credit: Int, delay: Int }
-  where 0 <= credit < 2 * million and 0 <= delay < million
+pub type TrialBudget {
+  pub readonly credit: Int,  // In millionths of a trial.
 
-pub TrialBudget is Bytes
+  // Its last six digits are the next trial's delay, in the same unit. It's below a million until a
+  // trial has had to wait, and from then on it's also the seed that the next phase is drawn from.
+  phase: Int,
+} where 0 <= credit < 2 * million and 0 <= phase
+
+// A field of its own for the seed would make earlier versions refuse every save.
+pub TrialBudget is Bytes { phase as "delay" }
 
 pub fn TrialBudget.new() -> TrialBudget {
   claim result.credit == 0
 
-  TrialBudget { credit: 0, delay: 0 }
+  TrialBudget { credit: 0, phase: 0 }
 }
 
-// Whether the next call that's counted will be due a trial.
-pub fn TrialBudget.is_due(self, share: Rate) -> Bool { @credit + share.units >= million + @delay }
+fn TrialBudget.delay(self) -> Int { @phase % million }
+
+fn TrialBudget.has_waited(self) -> Bool { @phase >= million }
+
+// Whether the next call will be due a trial.
+pub fn TrialBudget.is_due(self, share: Rate) -> Bool { @credit + share.units >= million + @delay() }
 
 // Counts one more call, and returns whether it's due a trial.
 pub fn TrialBudget.next_is_trial(edit self, share: Rate) -> Bool {
@@ -36,6 +46,22 @@ pub fn TrialBudget.next_is_trial(edit self, share: Rate) -> Bool {
   }
 
   @credit = earned - million
-  @delay = (@delay + delay_step) % million
+  if @has_waited() {
+    // Waiting moves trials into step with the calls, so any regular steps could keep missing one.
+    var rng = random.new(@phase)
+    @phase = rng.between(million, Int.max_value())
+  } else {
+    @phase = (@phase + delay_step) % million
+  }
+
   true
+}
+
+// Counts a call that has no time for the trial that's due, which stays due.
+//
+// The call still earns its share, or the calls just after a run of short ones could never afford
+// the next trial. But it stops short of two whole trials, or a long run would save up a burst.
+pub fn TrialBudget.keep_waiting(edit self, share: Rate) {
+  @credit = min(@credit + share.units, 2 * million - 1)
+  if not @has_waited() { @phase += million }
 }

@@ -53,6 +53,10 @@ test "a save in format 1 goes on as the timeouts that wrote it would have" {
   }
 }
 
+test "until a trial has had to wait, a save is one that earlier versions can open" {
+  expect lived_through().save() == save_of(format_1)
+}
+
 test "a save in format 1 says what its kinds started at" {
   restored = Timeouts.restore(Policy { ..policy, initial: 1s }, save_of(format_1))
   expect restored.recommend("down") == Recommendation { timeout: 1s, status: :not_reached }

@@ -71,7 +71,7 @@ test "a trial that's shortened is still a trial, and the later ones aren't put b
   expect trials_in(plain_grants(edit timeouts, 45)) == [(33, 100ms), (45, 100ms)]
 }
 
-test "a trial waits for a call that has time for it, and the later ones are put back too" {
+test "a trial waits for a call that has time for it, and a restart doesn't move the later ones" {
   restarts = each(false, true)
   plain = List<Duration?>.filled(46, none)
   var timeouts = Timeouts.new(policy), grants = List<Grant>()
@@ -85,14 +85,17 @@ test "a trial waits for a call that has time for it, and the later ones are put 
   }
 
   expect grants[19..22] == [ordinary(50ms), ordinary(40ms), ordinary(20ms)]
-  expect trials_in(grants) == [(23, 100ms), (56, 100ms), (68, 100ms)]
+  expect trials_in(grants) == [(23, 100ms), (46, 100ms), (61, 100ms)]
 }
 
-test "short calls count until a trial is due, and save up no more after that" {
-  var timeouts = Timeouts.new(policy)
-  for _ in 0..each(19, 1000) { expect timeouts.grant_within("op", 30ms) == ordinary(30ms) }
+test "short calls count toward trials, but never save up a second one" {
+  (count, places) =
+    each<(Int, List<Int>)>((19, [1, 34, 46]), (40, [1, 6, 21, 42]), (1000, [1, 6, 21, 42]))
 
-  expect trials_in(plain_grants(edit timeouts, 50)) == [(1, 100ms), (34, 100ms), (46, 100ms)]
+  var timeouts = Timeouts.new(policy)
+  for _ in 0..count { expect timeouts.grant_within("op", 30ms) == ordinary(30ms) }
+
+  expect trials_in(plain_grants(edit timeouts, 50)) == places.map(place => (place, 100ms))
 }
 
 test "trials climb as far as the time left allows, and go on from there when there's more" {

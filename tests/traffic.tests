@@ -231,8 +231,8 @@ test "no trial is wasted when half of the calls have less time left than the tim
     timeouts.report("op", outcome, min(needed, grant.timeout))
   }
 
-  // Each trial waits for one short call on average, so about one grant in 21 is a trial.
-  expect 230 <= trials <= 245
+  // The short calls earn their share too, and few trials wait long enough to lose any of it.
+  expect 247 <= trials <= 250
   expect 190ms <= timeouts.recommend("op").timeout <= 200ms
 }
 
