@@ -187,11 +187,11 @@ test "a shortened trial doesn't undo the climb so far" {
   }
 }
 
-test "a trial in flight counts for no more than a shortened one that was granted after it" {
+test "a trial in flight counts in full, though a shortened one was granted after it" {
   var timeouts = Timeouts.new(eager)
   expect next_trial(edit timeouts, 1h) == 100ms
   expect next_trial(edit timeouts, 60ms) == 60ms
   timeouts.report("op", :timed_out, 60ms)
   timeouts.report("op", :timed_out, 100ms)
-  expect next_trial(edit timeouts, 1h) == 120ms
+  expect next_trial(edit timeouts, 1h) == 200ms
 }

@@ -31,8 +31,18 @@ fn Traffic.wait(edit self, time: Duration) {
 }
 
 // Makes a call that needs this long. Its caller gives up at `patience`, and notices its end `late`.
-fn Traffic.call(edit self, needed: Duration, late: Duration, patience: Duration = forever) {
-  timeout = @timeouts.grant("op").timeout
+fn Traffic.call(
+  edit self,
+  needed: Duration,
+  late: Duration,
+  patience: Duration = forever,
+  time_left: Duration? = none,
+) {
+  timeout = match time_left {
+    some(left) => @timeouts.grant_within("op", left).timeout
+    none => @timeouts.grant("op").timeout
+  }
+
   @grants += 1
   if timeout > @recommended().timeout { @trials += 1 }
   expect @timeouts.policy.min <= timeout <= @timeouts.policy.max
@@ -149,6 +159,20 @@ test "a burst's fastest calls lower the timeout, until its slow ones are reporte
   expect traffic.recommended() == Recommendation { timeout: 18.001ms, status: :on_target }
   traffic.wait(80ms)
   expect traffic.recommended() == Recommendation { timeout: 90.001ms, status: :on_target }
+}
+
+test "trials find a slow service within a minute, though 99 calls in 100 have little time left" {
+  seed = each(0..=5)  // With 0, it's every 100th call that has time.
+  var timeouts = Timeouts.new(Policy { min: 10ms, max: 60s, initial: 50ms })
+  var traffic = Traffic { timeouts, gap: 1ms }, rng = random.new(seed)
+
+  // A call that starts in the first 55s ends in the first minute.
+  while traffic.finished == 0 and traffic.now < 55s {
+    has_time = if seed == 0 { traffic.grants % 100 == 99 } else { rng.chance(0.01) }
+    traffic.call(5s, 0s, time_left: if has_time { 30s } else { 100ms })
+  }
+
+  expect traffic.finished == 1
 }
 
 shared port Learned = Timeouts { grant, grant_within, report, recommend, curve, save }
