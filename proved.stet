@@ -248,7 +248,7 @@ pub fn reach_from_start(policy: Policy, steps: [Step], kind: Str) -> Reach {
 // What a trial was granted, and the time left that it was asked for with.
 pub data Trial { length: Duration, time_left: Duration? }
 
-// Trials keep climbing, whatever the window. This reports that a kind's latest trial timed out,
+// Trials keep climbing, whatever the window. This reports that one of a kind's calls timed out,
 // takes the steps, and returns the kind's next trial. It's none if there's no such trial, or the
 // kind didn't stay `:not_reached` until then.
 pub fn trial_after_timeout(
@@ -257,16 +257,16 @@ pub fn trial_after_timeout(
   steps: [Step],
   kind: Str,
 ) -> Trial? {
-  spec latest = (old timeouts).latest_trial(kind)
+  spec counted = min(elapsed, (old timeouts).latest_trial(kind))
   claim fails == (elapsed < 0s)
-  claim if succeeds and elapsed >= latest and result is some(next) {
-    next.length > latest or next.length == timeouts.policy.max or next.time_left == next.length
+  claim if succeeds and result is some(next) {
+    next.length > counted or next.length == timeouts.policy.max or next.time_left == next.length
   }
 
   timeouts.report(kind, :timed_out, elapsed)
   for step in steps {
-    invariant if elapsed >= latest and timeouts.recommend(kind).status is :not_reached {
-      timeouts.longest_cutoff(kind) >= latest
+    invariant if timeouts.recommend(kind).status is :not_reached {
+      timeouts.longest_cutoff(kind) >= counted
     }
 
     if timeouts.recommend(kind).status is not :not_reached { return none }
@@ -282,4 +282,44 @@ pub fn trial_after_timeout(
   }
 
   none
+}
+
+// A shortened trial never sets back the climb. This asks for a trial, takes the steps `during`
+// while it runs out, and then goes on as above. It returns that trial's length and the next trial.
+// It's also none if there was no trial, or if while it ran the kind was forgotten or had a shorter
+// one that wasn't shortened.
+pub fn trial_after_overlap(
+  edit timeouts: Timeouts,
+  first_time_left: Duration?,
+  during: [Step],
+  later: [Step],
+  kind: Str,
+) -> (Duration, Trial)? {
+  claim fails == is_refused(first_time_left, old timeouts.policy)
+  claim if succeeds and result is some((length, next)) {
+    next.length > length or next.length == timeouts.policy.max or next.time_left == next.length
+  }
+
+  first = ask(edit timeouts, kind, first_time_left)
+  if not first.is_trial { return none }
+  for step in during {
+    invariant timeouts.latest_trial(kind) >= first.timeout
+
+    match step {
+      :grant(name, time_left) => {
+        var plain = copy timeouts
+        grant = ask(edit timeouts, name, time_left) catch _ { continue }
+        if name != kind or not grant.is_trial { continue }
+        if grant == plain.grant(kind) and grant.timeout < first.timeout { return none }
+      }
+      :report(name, outcome, ran) => timeouts.report(name, outcome, ran) catch _ {}
+      :forget(name) => {
+        if name == kind { return none }
+        timeouts.forget(name)
+      }
+      :restart => restart(edit timeouts)
+    }
+  }
+
+  (first.timeout, try trial_after_timeout(edit timeouts, first.timeout, later, kind))
 }

@@ -63,3 +63,11 @@ test "the trial after a timeout comes with its own call's time left" {
   expect trial_after_timeout(edit timeouts, 100ms, steps, "read")
     == Trial { length: 70ms, time_left: 70ms }
 }
+
+test "the trial after an overlap is the first once the long one has timed out" {
+  var timeouts = Timeouts.new(policy)
+  expect tally(edit timeouts, grants_of("read", 3), "read").long == 0
+  during = List.filled(20, Step.grant("read", 60ms)) + [:restart, :forget("write")]
+  expect trial_after_overlap(edit timeouts, none, during, grants_of("read", 20), "read")
+    == (100ms, Trial { length: 200ms, time_left: none })
+}
