@@ -43,13 +43,15 @@ The owner has decided these, and README.md gives their limits:
 17. If I never give a time left, every answer is as it was before I could give one, even from an
     earlier version's save.
 18. In a repeating pattern, calls with little time left never shut the others out of trials.
+19. A shortened trial never sets back the climb.
 
 ## Other rules that a user would notice
 - Trials come at uneven intervals, and the same calls always get the same ones.
 - A report doesn't say which grant it's for, so trials climb from the times that are reported. A
   trial that's reported as timed out before its timeout counts only for that shorter wait.
-- A shortened trial becomes the kind's latest trial at the length that it was granted. So a longer
-  trial that's still in flight, and is reported before the next, counts only for that length.
+- Nor can a kind tell whether a long trial is still running. So while every trial since has been
+  shortened, any call that's reported late can count for that long one's length, however old it is.
+- A trial whose time left is exactly its length isn't shortened.
 - A grant's `status` is that of the recommended timeout, even if the grant is longer or shorter.
 - A trial that falls due while the recommended timeout is `max` is dropped, whatever the time left.
 - The curve takes a reported time as it is, even if it's above `max` or no timeout was granted

@@ -69,7 +69,7 @@ The timeout sits right at the target, so a healthy operation is `:not_reached` s
 
 In an outage, only trials wait longer. They climb, so that a service which has become much slower is still found. While the status is `:not_reached`, a trial gets `trial_factor` times the longer of these, up to `max`:
 - The recommended timeout.
-- The longest wait that timed out or was canceled since the last report that left the kind `:on_target`, or since the kind was new, even if it has left the window. A wait counts for no more than the kind's latest trial when it was reported, and for nothing before the first trial.
+- The longest wait that timed out or was canceled since the last report that left the kind `:on_target`, or since the kind was new, even if it has left the window. A wait counts only up to the kind's limit when it was reported, which starts at zero. Each trial sets that limit to its own length, except that one which a time left has shortened never lowers it.
 
 A report only shrinks the timeout to one that's on target. So a kind that starts at `max`, and hangs too often from its first call, stays there. Set `initial` to avoid that, or restore with one to free it.
 
@@ -111,7 +111,7 @@ A changed policy applies at once. For each kind:
 - It keeps its latest calls, as many as the new window holds.
 - Its previous timeout is the saved one, brought within the new bounds. But if the saved one equals the old policy's starting timeout (`initial`, or else `max`), it's the new policy's starting timeout.
 - Its status and recommended timeout follow from those calls and that previous timeout, by the table above. So the timeout may shrink or rise where a report couldn't have moved it.
-- It keeps its latest trial's length. It keeps the wait that trials climb from, unless it's now `:on_target`.
+- It keeps its limit on what a wait counts for. It keeps the wait that trials climb from, unless it's now `:on_target`.
 - If `trial_share` differs, trials fall due as for a new kind, and the share counts from there. Otherwise they fall due as they would have.
 
 A save is refused whole. The `SaveError` is `:unknown_format` if it begins with a mark that this version doesn't know, and otherwise `:damaged`, as when it's empty, cut short, added to or changed. Later versions will open today's saves. Earlier ones refuse a save as `:damaged` if one of its kinds has had a trial wait. The checksum is for accidents, and doesn't stop someone who can write your saves from choosing your timeouts, within your bounds.
@@ -160,13 +160,10 @@ fn main() {
 In a task that already has a deadline, pass `tasks.deadline_left()`. You can mix `grant` and `grant_within` for one kind, and reports are the same for both.
 
 - The call gets the timeout that `grant` would give it, or its time left if that's shorter. The recommendation doesn't move. The status is still the recommended timeout's, so `:on_target` doesn't say that a shortened one is enough.
-- A trial that's shortened is still a trial, so long as it's longer than the recommended timeout. Its length is what was granted, so trials climb only as far as each call's time left allows.
+- A trial that's shortened is still a trial, so long as it's longer than the recommended timeout. Its length is what was granted, so trials climb only as far as each call's time left allows. It never makes an earlier, longer trial count for less.
 - If a call would have been a trial, but has no more time left than the recommended timeout, it isn't one. The trial waits for the kind's next call that can use it. Calls earn their share of trials while it waits, but never a whole second trial.
 - Once a kind's trial has had to wait, its later ones fall due at intervals that are drawn from a fixed seed. So each call that has time for a trial has about a `trial_share` chance of one, or more, wherever it comes in a repeating pattern. The same calls still get the same trials.
 - A time left of zero or less is refused. So is any other below `min`, since no timeout within your bounds would fit it. A refusal changes nothing.
-
-Short deadlines can keep trials from finding a slow call. REVIEWS.md has a case of each of these:
-- A trial that's still running when a shorter one is granted counts only for the shorter length. So if a kind is busy, and most of its calls have little time left, a climb that would take seconds can take minutes.
 
 ## Policy
 | Setting | Default | Meaning |
@@ -196,6 +193,7 @@ Each of these holds for any policy that's accepted, and any calls, with or witho
 - However many calls hang, at most `trial_share` of a kind's grants are both longer than `initial` and more than 1 µs past every call that had finished.
 - A kind does get its trials. While its timeout is below `max` and it isn't forgotten, any run of its grants is less than two trials short of its share. Calls with no more time left than the recommended timeout are left out of that count.
 - Trials climb while a kind stays `:not_reached`, whatever the window. If a trial runs for its whole timeout, and is reported as timed out before the next trial is granted, the next is longer, unless `max` or its call's time left limits it.
+- A shortened trial never sets back the climb. However many are granted while a trial runs for its whole timeout, the first trial after it's reported as timed out is longer than it, on the same terms.
 - Nothing done to one kind changes another, and a refused grant or report changes nothing.
 - `kinds` lists just the kinds that have had a grant or an accepted report and weren't then forgotten, once each, in the order of their bytes.
 - A policy is refused only if it breaks a rule that a `PolicyError` names, and is always refused if it does. `restore` refuses it whatever the save is.

@@ -39,7 +39,10 @@ pub type Learner {
   pub readonly window: Window,
   pub readonly recommendation: Recommendation,
   pub readonly trials: TrialBudget,
-  pub readonly latest_trial: Duration = 0s,  // Its length, or 0s before the first.
+
+  // The most that a reported wait counts for in the climb, or 0s before the first trial. Each trial
+  // sets it to its own length, but one that's shortened never lowers it.
+  pub readonly wait_limit: Duration = 0s,
 
   // The longest wait that was cut off since the kind was last on target, for trials to climb from.
   // It's kept apart from the window, which may turn over between one trial and the next.
@@ -58,7 +61,7 @@ pub type Learner {
 pub fn Learner.new(policy: Policy) -> Learner {
   proved require policy.problem() is none
   claim result.policy == policy and result.window.arrivals.size == 0 and result.trials.credit == 0
-  claim result.recommendation == first_recommendation(policy) and result.latest_trial == 0s
+  claim result.recommendation == first_recommendation(policy) and result.wait_limit == 0s
   claim result.longest_cutoff == 0s
 
   recommendation = first_recommendation(policy)
@@ -79,7 +82,7 @@ pub fn Learner.saved(self) -> SavedKind {
     calls: (copy @window.arrivals).into_list(),
     timeout: @recommendation.timeout,
     trials: @trials,
-    latest_trial: @latest_trial,
+    wait_limit: @wait_limit,
     longest_cutoff: @longest_cutoff,
   }
 }
@@ -105,15 +108,16 @@ pub fn Learner.restore(policy: Policy, saved: SavedKind, before: SavedPolicy) ->
     window,
     recommendation,
     trials: if policy.trial_share == before.trial_share { saved.trials } else { TrialBudget.new() },
-    latest_trial: saved.latest_trial,
+    wait_limit: saved.wait_limit,
     longest_cutoff: if recommendation.status is :on_target { 0s } else { saved.longest_cutoff },
   }
 }
 
 pub fn Learner.grant(edit self, time_left: Duration? = none) -> Grant {
   spec limit = min(time_left else (old @policy.max), old @policy.max)
-  claim identical(self, Learner { ..old self, trials: @trials, latest_trial: @latest_trial })
-  claim @latest_trial == if result.is_trial { result.timeout } else { old @latest_trial }
+  claim identical(self, Learner { ..old self, trials: @trials, wait_limit: @wait_limit })
+  claim @wait_limit
+    == limit_after(result, @recommendation, @longest_cutoff, @policy, old @wait_limit)
   claim min(@recommendation.timeout, limit) <= result.timeout <= limit
   claim result.is_trial == (result.timeout > @recommendation.timeout)
   claim result.status == @recommendation.status
@@ -145,18 +149,22 @@ pub fn Learner.grant(edit self, time_left: Duration? = none) -> Grant {
   }
 
   base = if status is :not_reached { max(timeout, @longest_cutoff) } else { timeout }
-  @latest_trial = min(base * @policy.trial_factor, longest)
-  Grant { timeout: @latest_trial, is_trial, status }
+  whole = min(base * @policy.trial_factor, @policy.max)
+  length = min(whole, longest)
+
+  // A longer trial may still be running, and a short deadline is no reason to count it for less.
+  @wait_limit = if length < whole { max(@wait_limit, length) } else { length }
+  Grant { timeout: length, is_trial, status }
 }
 
 pub fn Learner.report(edit self, call: Call) {
   spec all = old @window.arrivals.items() + [call]
   claim @window.arrivals.items() == if all.size > @policy.window { all[1..] } else { all }
-  claim @policy == old @policy and @trials == old @trials and @latest_trial == old @latest_trial
+  claim @policy == old @policy and @trials == old @trials and @wait_limit == old @wait_limit
   spec previous = old @recommendation.timeout
   claim follows(@recommendation, previous, @window.arrivals.items(), @policy)
   claim @longest_cutoff
-    == cutoff_after(call, @recommendation.status, old @longest_cutoff, @latest_trial)
+    == cutoff_after(call, @recommendation.status, old @longest_cutoff, @wait_limit)
 
   // The timeout only shrinks to one that meets the target.
   claim @recommendation.timeout >= previous or @recommendation.status is :on_target
@@ -167,7 +175,7 @@ pub fn Learner.report(edit self, call: Call) {
     @longest_cutoff = 0s
   } else if call.outcome is not :finished {
     // A call that's reported late mustn't make the next trial skip ahead.
-    @longest_cutoff = max(@longest_cutoff, min(call.elapsed, @latest_trial))
+    @longest_cutoff = max(@longest_cutoff, min(call.elapsed, @wait_limit))
   }
 }
 
@@ -257,7 +265,7 @@ pub spec fn is_saved_as(learner: Learner, saved: SavedKind) -> Bool {
   saved.calls == learner.window.arrivals.items()
     and saved.timeout == learner.recommendation.timeout
     and saved.trials == learner.trials
-    and saved.latest_trial == learner.latest_trial
+    and saved.wait_limit == learner.wait_limit
     and saved.longest_cutoff == learner.longest_cutoff
 }
 
@@ -273,7 +281,7 @@ pub spec fn goes_on_from(learner: Learner, saved: SavedKind, before: SavedPolicy
 
   calls == saved.calls[max(saved.calls.size - max(policy.window, 0), 0)..]
     and follows(learner.recommendation, previous, calls, policy)
-    and learner.latest_trial == saved.latest_trial
+    and learner.wait_limit == saved.wait_limit
     and learner.longest_cutoff
       == (if learner.recommendation.status is :on_target { 0s } else { saved.longest_cutoff })
     and learner.trials
@@ -285,13 +293,26 @@ pub spec fn cutoff_after(
   call: Call,
   status: Status,
   before: Duration,
-  latest_trial: Duration,
+  wait_limit: Duration,
 ) -> Duration {
   if status is :on_target { return 0s }
   match call.outcome {
     :finished => before
-    :timed_out | :canceled => max(before, min(call.elapsed, latest_trial))
+    :timed_out | :canceled => max(before, min(call.elapsed, wait_limit))
   }
+}
+
+// The most that a wait counts for, once this has been granted.
+pub spec fn limit_after(
+  grant: Grant,
+  recommended: Recommendation,
+  longest_cutoff: Duration,
+  policy: Policy,
+  before: Duration,
+) -> Duration {
+  if not grant.is_trial { return before }
+  is_whole = is_trial_length(grant.timeout, recommended, longest_cutoff, policy, none)
+  if is_whole or grant.timeout > before { grant.timeout } else { before }
 }
 
 // Whether a trial is `trial_factor` times the recommended timeout, up to `max` and the time left.

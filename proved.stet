@@ -257,7 +257,7 @@ pub fn trial_after_timeout(
   steps: [Step],
   kind: Str,
 ) -> Trial? {
-  spec counted = min(elapsed, (old timeouts).latest_trial(kind))
+  spec counted = min(elapsed, (old timeouts).wait_limit(kind))
   claim fails == (elapsed < 0s)
   claim if succeeds and result is some(next) {
     next.length > counted or next.length == timeouts.policy.max or next.time_left == next.length
@@ -303,7 +303,7 @@ pub fn trial_after_overlap(
   first = ask(edit timeouts, kind, first_time_left)
   if not first.is_trial { return none }
   for step in during {
-    invariant timeouts.latest_trial(kind) >= first.timeout
+    invariant timeouts.wait_limit(kind) >= first.timeout
 
     match step {
       :grant(name, time_left) => {

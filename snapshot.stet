@@ -17,9 +17,11 @@ pub data SavedKind {
   calls: List<Call>,  // Oldest first.
   timeout: Duration,
   trials: TrialBudget,
-  latest_trial: Duration,
+  wait_limit: Duration,
   longest_cutoff: Duration,
 }
+
+SavedKind is Bytes { wait_limit as "latest_trial" }
 
 // Only a call can move a timeout, so a snapshot that says otherwise was never saved.
 pub fn Snapshot.is_possible(self) -> Bool {

@@ -82,8 +82,13 @@ pub fn Timeouts.grant(edit self, kind: Str) -> Grant {
   claim @recommend(kind) == recommended
   claim @longest_cutoff(kind) == (old self).longest_cutoff(kind)
   claim @history(kind) == (old self).history(kind)
-  claim @latest_trial(kind)
-    == if result.is_trial { result.timeout } else { (old self).latest_trial(kind) }
+  claim @wait_limit(kind) == learner.limit_after(
+    result,
+    recommended,
+    @longest_cutoff(kind),
+    @policy,
+    (old self).wait_limit(kind),
+  )
   claim @holds(kind) and changes_only(kind, old self, self)
 
   // Each grant earns its share of a trial, and only loses it at max.
@@ -119,8 +124,16 @@ pub fn Timeouts.grant_within(edit self, kind: Str, time_left: Duration) -> Grant
   claim @recommend(kind) == recommended
   claim @longest_cutoff(kind) == (old self).longest_cutoff(kind)
   claim @history(kind) == (old self).history(kind)
-  claim @latest_trial(kind)
-    == if succeeds and result.is_trial { result.timeout } else { (old self).latest_trial(kind) }
+  claim if succeeds {
+    @wait_limit(kind) == learner.limit_after(
+      result,
+      recommended,
+      @longest_cutoff(kind),
+      @policy,
+      (old self).wait_limit(kind),
+    )
+  }
+
   claim changes_only(kind, old self, self)
 
   if time_left < @policy.min { fail TooLittleTime { time_left, min: @policy.min } }
@@ -148,12 +161,12 @@ pub fn Timeouts.report(edit self, kind: Str, outcome: Outcome, elapsed: Duration
       Call { outcome, elapsed },
       @recommend(kind).status,
       (old self).longest_cutoff(kind),
-      @latest_trial(kind),
+      @wait_limit(kind),
     )
   }
 
   claim @credit(kind) == (old self).credit(kind)
-  claim @latest_trial(kind) == (old self).latest_trial(kind)
+  claim @wait_limit(kind) == (old self).wait_limit(kind)
   claim changes_only(kind, old self, self)
 
   // The timeout only shrinks to one that meets the target, and only rises to let a call finish.
@@ -282,9 +295,9 @@ internal spec fn Timeouts.trials(self, kind: Str) -> TrialBudget {
   if @learners.get(kind) is some(found) { found.trials } else { TrialBudget.new() }
 }
 
-// The length of a kind's latest trial, or 0s if it has had none.
-internal spec fn Timeouts.latest_trial(self, kind: Str) -> Duration {
-  if @learners.get(kind) is some(found) { found.latest_trial } else { 0s }
+// The most that a kind's waits count for in the climb, or 0s if it has had no trial.
+internal spec fn Timeouts.wait_limit(self, kind: Str) -> Duration {
+  if @learners.get(kind) is some(found) { found.wait_limit } else { 0s }
 }
 
 // The wait that a kind's trials climb from, or 0s if there's none.

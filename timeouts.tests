@@ -82,7 +82,8 @@ data Plain {
   trials: Int = 0,
   schedule: TrialBudget = TrialBudget.new(),  // It's the package's own, but is never saved.
 
-  latest_trial: Duration = 0s,
+  // The lengths of its trials, from the latest one that wasn't shortened.
+  lengths: List<Duration> = [],
 
   // What each wait counted for, of those that were cut off since the kind was last on target.
   cutoffs: List<Duration> = [],
@@ -133,7 +134,7 @@ fn Plain.grant(edit self, policy: Policy) -> Grant {
   timeout = if is_trial { @trial(policy) } else { @answer.timeout }
   if is_trial {
     @trials += 1
-    @latest_trial = timeout
+    @lengths = [timeout]
   }
 
   expect @trials * 1_000_000 <= @grants * policy.trial_share.units
@@ -144,6 +145,7 @@ fn Plain.grant(edit self, policy: Policy) -> Grant {
 fn Plain.grant_within(edit self, policy: Policy, time_left: Duration) -> Grant {
   before = copy self
   var grant = @grant(policy)
+  is_shortened = time_left < grant.timeout
   grant.timeout = min(grant.timeout, time_left)
   if grant.is_trial and time_left <= @answer.timeout {
     self = before
@@ -153,7 +155,7 @@ fn Plain.grant_within(edit self, policy: Policy, time_left: Duration) -> Grant {
   }
 
   @is_held = true
-  if grant.is_trial { @latest_trial = grant.timeout }
+  if grant.is_trial and is_shortened { @lengths = before.lengths + [grant.timeout] }
   grant
 }
 
@@ -192,7 +194,10 @@ fn compare(first_policy: Policy, steps: [Step]) {
         past.is_held = true
         past.calls.push(Call { outcome, elapsed: millis * 1ms })
         past.answer = plain_answer(past.calls, policy, past.answer.timeout)
-        if outcome is not :finished { past.cutoffs.push(min(millis * 1ms, past.latest_trial)) }
+        if outcome is not :finished {
+          past.cutoffs.push(min(millis * 1ms, past.lengths.max() else 0s))
+        }
+
         if past.answer.status is :on_target { past.cutoffs.clear() }
       }
       :drop(kind) => {

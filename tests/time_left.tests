@@ -195,3 +195,13 @@ test "a trial in flight counts in full, though a shortened one was granted after
   timeouts.report("op", :timed_out, 100ms)
   expect next_trial(edit timeouts, 1h) == 200ms
 }
+
+test "after an outage, only a trial that isn't shortened lowers what a late report counts for" {
+  (time_left, next) = each((1h, 80.004ms), (40.002ms, 80.004ms), (40.001ms, 2s))
+  var timeouts = Timeouts.new(Policy { ..eager, window: 1 })
+  _ = outage(edit timeouts)
+  timeouts.report("op", :finished, 20ms)
+  expect next_trial(edit timeouts, time_left) == min(time_left, 40.002ms)
+  timeouts.report("op", :timed_out, 5s)
+  expect next_trial(edit timeouts, 1h) == next
+}
