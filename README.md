@@ -134,30 +134,33 @@ fn search() -> Text {
   "results"
 }
 
+fn timed_search(edit timeouts: Timeouts) {
+  start = Clock.monotonic()
+  grant = timeouts.grant_within("search", tasks.deadline_left()) catch e {
+    Console.print("{e}")  // The call isn't made, so there's nothing to report.
+    return
+  }
+
+  ended = tasks.within(grant.timeout, () => some(search()) catch _ { none })
+  outcome: Outcome = match ended {
+    :whole(some(_)) => :finished
+    :whole(none) => :canceled
+    :cut_short(_) => if tasks.is_canceled() { :canceled } else { :timed_out }
+  }
+
+  timeouts.report("search", outcome, Clock.monotonic() - start)
+  Console.print("{grant.timeout}, {outcome}")  // 40ms, then about 30ms and 10ms.
+}
+
 fn main() {
   var timeouts = Timeouts.new(Policy { min: 5ms, max: 2s, initial: 40ms })
-  deadline = Clock.monotonic() + 50ms
-  for _ in 0..4 {
-    start = Clock.monotonic()
-    grant = timeouts.grant_within("search", deadline - start) catch e {
-      Console.print("{e}")  // The call isn't made, so there's nothing to report.
-      break
-    }
-
-    ended = tasks.within(grant.timeout, () => some(search()) catch _ { none })
-    outcome: Outcome = match ended {
-      :whole(some(_)) => :finished
-      :whole(none) => :canceled
-      :cut_short(_) => if tasks.is_canceled() { :canceled } else { :timed_out }
-    }
-
-    timeouts.report("search", outcome, Clock.monotonic() - start)
-    Console.print("{grant.timeout}, {outcome}")  // 40ms, then about 30ms and 10ms.
-  }
+  _ = tasks.within(50ms, () => {
+    for _ in 0..4 { timed_search(edit timeouts) }
+  })
 }
 ```
 
-In a task that already has a deadline, pass `tasks.deadline_left()`. You can mix `grant` and `grant_within` for one kind, and reports are the same for both.
+If the deadline isn't your task's own, pass `deadline - start` as the time left. You can mix `grant` and `grant_within` for one kind, and reports are the same for both.
 
 - The call gets the timeout that `grant` would give it, or its time left if that's shorter. The recommendation doesn't move. The status is still the recommended timeout's, so `:on_target` doesn't say that a shortened one is enough.
 - A trial that's shortened is still a trial, so long as it's longer than the recommended timeout. Its length is what was granted, so trials climb only as far as each call's time left allows. It never makes an earlier, longer trial count for less.

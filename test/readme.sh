@@ -19,6 +19,13 @@ write_example() {
     "$package/README.md" | sed "$@" > main.stet
 }
 
+# Runs a file of tests from test/readme/ against main.stet. It isn't named .tests there, since it
+# only compiles beside its example.
+run_tests() {
+  cp "$package/test/readme/$1.txt" main.tests
+  stet test main.tests
+}
+
 # Expects main.stet to run to its end, and print this. It's run by a test, where time is simulated,
 # so that a busy machine can't change which calls finish.
 expect_output() {
@@ -72,3 +79,6 @@ test "$(./job && ./job)" = "$(printf '100ms\n20.001ms')"
 
 write_example 3 -e ''
 expect_output '40ms, finished\n30ms, finished\n10ms, timed_out\na call with 0s left has no time to run\n'
+
+write_example 3 -e 's/sleep(20ms)/sleep(700ms)/'
+run_tests deadline
