@@ -8,6 +8,14 @@ test "a call that fails because it was cut off is still reported" {
   }
 }
 
+test "a call that runs out its timeout has timed out, whatever its task's deadline" {
+  (deadline, outcome) =
+    each<(Duration, Outcome)>((9us, :canceled), (10us, :timed_out), (11us, :timed_out))
+  with Learned = Timeouts.new(Policy { ..policy, min: 10us, initial: 10us }) {
+    expect tasks.limit_waits(deadline, () => timed_search(:slow)) == outcome
+  }
+}
+
 // Reads the timeout, in milliseconds, from one of the demo's lines.
 fn millis_in(line: Str) -> Int? { (try line.cut_text("timeout ").1).cut('m').0.to_int() }
 

@@ -58,6 +58,19 @@ expect_run '' '20.001ms, on_target\n50 finished, 0 cut off\n'
 # With this policy, every search fails as it's cut off.
 expect_run 'initial: 10ms, trial_share: 0, ' '10ms, not_reached\n0 finished, 50 cut off\n'
 
+# Expects the first example to print this, after one call with a timeout of 10ms and this deadline.
+expect_under_deadline() {
+  deadline=$1 printed=$2
+  write_example 1 -e 's/min_calls: 20/min_calls: 1, initial: 10ms/' -e 's/0\.\.50/0..1/' \
+    -e 's/^fn main/fn example/'
+  echo "fn main() { tasks.limit_waits($deadline, () => example()) }" >> main.stet
+  expect_output "$printed"
+}
+
+# Only a call that's stopped before its timeout is canceled, and so doesn't count.
+expect_under_deadline 9ms '10ms, too_few_calls\n'
+expect_under_deadline 10ms '10ms, not_reached\n'
+
 # The proof covers the other ways that a search can end, such as an error or a cancel.
 write_example 1 -e '/^fn main() {$/a\
   claim after Timeouts.grant(_, kind) returned _ { Timeouts.report(kind: kind) called }'

@@ -32,3 +32,20 @@ test "a kind learns though 19 calls in 20 run into their task's deadline" {
   expect learned.timeout == 700.001ms and learned.status is :on_target
   expect request(edit timeouts, 5s, patience: 10ms) is some(:canceled)
 }
+
+// The timeout, the deadline, the caller's giving up and the answer come in every order, with ties.
+test "a call is reported by what ended it first, and its timeout wins a tie" {
+  times = [100ms, 200ms, 300ms, 700ms, 800ms]
+  (initial, deadline, patience) = (each(times), each(times), each(times))
+  var timeouts = Timeouts.new(Policy { ..policy, initial, min_calls: 1 })
+  outcome = request(edit timeouts, deadline, patience)
+  ran = min(min(initial, deadline), min(patience, 700ms))
+  expect timeouts.curve("search").map(point => point.time) == [ran]
+  expect (outcome is some(:timed_out)) == (ran == initial or ran == deadline)
+  if ran < 700ms { expect outcome is not some(:finished) }
+  if ran < patience { expect outcome is not some(:canceled) }
+
+  // What's printed is what was reported.
+  expect (outcome, timeouts.recommend("search").status)
+    is (some(:finished), :on_target) | (some(:timed_out), :not_reached) | (some(:canceled), :too_few_calls)
+}
