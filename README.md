@@ -25,9 +25,8 @@ fn main() {
     elapsed = Clock.monotonic() - start
     match ended {
       :whole(some(_)) => timeouts.report("search", :finished, elapsed)
-      :whole(none) => timeouts.report("search", :canceled, elapsed)
-      :cut_short(_) if tasks.is_canceled() => timeouts.report("search", :canceled, elapsed)
-      :cut_short(_) => timeouts.report("search", :timed_out, elapsed)
+      _ if elapsed >= grant.timeout => timeouts.report("search", :timed_out, elapsed)
+      else => timeouts.report("search", :canceled, elapsed)  // It failed, or its caller gave up.
     }
   }
 
@@ -135,6 +134,7 @@ fn search() -> Text {
 }
 
 fn timed_search(edit timeouts: Timeouts) {
+  // This comes first, so that a call which reaches the deadline has run for all of its time left.
   start = Clock.monotonic()
   grant = timeouts.grant_within("search", tasks.deadline_left()) catch e {
     Console.print("{e}")  // The call isn't made, so there's nothing to report.
@@ -142,13 +142,16 @@ fn timed_search(edit timeouts: Timeouts) {
   }
 
   ended = tasks.within(grant.timeout, () => some(search()) catch _ { none })
+  elapsed = Clock.monotonic() - start
+
+  // Don't go by `tasks.is_canceled()`. It's also true if the timeout ended at the task's deadline.
   outcome: Outcome = match ended {
     :whole(some(_)) => :finished
-    :whole(none) => :canceled
-    :cut_short(_) => if tasks.is_canceled() { :canceled } else { :timed_out }
+    _ if elapsed >= grant.timeout => :timed_out
+    else => :canceled
   }
 
-  timeouts.report("search", outcome, Clock.monotonic() - start)
+  timeouts.report("search", outcome, elapsed)
   Console.print("{grant.timeout}, {outcome}")  // 40ms, then about 30ms and 10ms.
 }
 
@@ -159,6 +162,8 @@ fn main() {
   })
 }
 ```
+
+A call that runs out its granted timeout has timed out, even if its task's deadline passes at the same moment. One whose caller gives up sooner is canceled, and doesn't count toward `min_calls`.
 
 If the deadline isn't your task's own, pass `deadline - start` as the time left. You can mix `grant` and `grant_within` for one kind, and reports are the same for both.
 

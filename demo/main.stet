@@ -34,13 +34,14 @@ fn timed_search(phase: Phase) -> Outcome {
 
   // A failure that wasn't caught here would skip the report.
   ended = tasks.within(grant.timeout, () => some(search(phase)) catch _ { none })
+  elapsed = Clock.monotonic() - start
   outcome: Outcome = match ended {
     :whole(some(_)) => :finished
-    :whole(none) => :canceled  // An error doesn't show how long an answer would have taken.
-    :cut_short(_) => if tasks.is_canceled() { :canceled } else { :timed_out }
+    _ if elapsed >= grant.timeout => :timed_out
+    else => :canceled  // An error or a cancel doesn't show how long an answer would have taken.
   }
 
-  Learned.report("search", outcome, Clock.monotonic() - start)
+  Learned.report("search", outcome, elapsed)
   outcome
 }
 

@@ -10,9 +10,11 @@ test "a call that fails because it was cut off is still reported" {
 
 test "a call that runs out its timeout has timed out, whatever its task's deadline" {
   (deadline, outcome) =
-    each<(Duration, Outcome)>((9us, :canceled), (10us, :timed_out), (11us, :timed_out))
-  with Learned = Timeouts.new(Policy { ..policy, min: 10us, initial: 10us }) {
-    expect tasks.limit_waits(deadline, () => timed_search(:slow)) == outcome
+    each<(Duration, Outcome)>((9ms, :canceled), (10ms, :timed_out), (11ms, :timed_out))
+  with Learned = Timeouts.new(Policy { ..policy, initial: 10ms }) {
+    // These are too few for a trial, and the quickest of them may finish.
+    outcomes = tasks.map_index(15, _ => tasks.limit_waits(deadline, () => timed_search(:slow)))
+    expect Set.of(outcomes.filter(ending => ending is not :finished)) == Set.of([outcome])
   }
 }
 
