@@ -80,6 +80,7 @@ Save as your program ends, or now and then, and restore as it starts.
 ```stet
 import io
 import scope/timeouts { Policy, SaveError, Timeouts }
+import sockets
 
 const policy = Policy { min: 5ms, max: 2s, initial: 100ms }
 const file = "timeouts.save"
@@ -99,8 +100,11 @@ fn load() -> Timeouts {
 
 fn main() {
   var timeouts = load()
-  // Grant and report calls here, as above.
-  io.save(file, timeouts.save())
+  _ = sockets.until_signal([:term, :int], 30s, () => {
+    // Grant and report calls here, as above, until the work ends or a signal cancels it.
+
+    io.save(file, timeouts.save())
+  })
 }
 ```
 

@@ -80,8 +80,8 @@ stet prove main.stet
 # The second example, as a job that makes 40 calls a run and needs 100 to learn from.
 rm main.tests
 write_example 2 -e '/Grant and report/c\
-  for _ in 0..40 { timeouts.report("search", :finished, 20ms) }\
-  Console.print("{timeouts.recommend("search").timeout}")'
+    for _ in 0..40 { timeouts.report("search", :finished, 20ms) }\
+    Console.print("{timeouts.recommend("search").timeout}")'
 stet build main.stet --dev -o job
 test "$(./job && ./job && ./job)" = "$(printf '100ms\n100ms\n20.001ms')"
 
@@ -89,6 +89,26 @@ printf x >> timeouts.save
 test "$(./job 2> log)" = 100ms
 grep 'starting afresh' log
 test "$(./job && ./job)" = "$(printf '100ms\n20.001ms')"
+
+# And as a service that's sent SIGTERM while it waits. It then takes 6s to finish its work, which is
+# longer than `as_cleanup` would allow.
+rm timeouts.save
+write_example 2 -e '/^import sockets/a import tasks' -e '/Grant and report/c\
+    learned = timeouts.recommend("search")\
+    Console.print("{learned.timeout}, {learned.status}")\
+    if learned.status is :too_few_calls {\
+      for _ in 0..100 { timeouts.report("search", :finished, 20ms) }\
+      io.save("waiting", "")\
+      if tasks.sleep(60s) is :woke { fail NoAnswer {} }\
+      _ = tasks.uncanceled(10s, () => tasks.sleep(6s))\
+    }'
+stet build main.stet --dev -o service
+./service &
+service=$!
+while ! test -e waiting && kill -0 "$service"; do sleep 0.1; done
+kill -TERM "$service"
+wait "$service"
+test "$(./service)" = '20.001ms, on_target'
 
 write_example 3 -e ''
 expect_output '40ms, finished\n30ms, finished\n10ms, timed_out\na call with 0s left has no time to run\n'
