@@ -81,6 +81,7 @@ Save as your program ends, or now and then, and restore as it starts.
 import io
 import scope/timeouts { Policy, SaveError, Timeouts }
 import sockets
+import tasks
 
 const policy = Policy { min: 5ms, max: 2s, initial: 100ms }
 const file = "timeouts.save"
@@ -103,10 +104,13 @@ fn main() {
   _ = sockets.until_signal([:term, :int], 30s, () => {
     // Grant and report calls here, as above, until the work ends or a signal cancels it.
 
-    io.save(file, timeouts.save())
+    // After a signal this task is canceled, and a bare `io.save` would fail.
+    tasks.uncanceled(10s, () => io.save(file, timeouts.save()))
   })
 }
 ```
+
+This program has 30 s from the signal to end its work and save. Keep that within the time that whatever stops it allows.
 
 With the policy that it was saved under, everything goes on as if there had been no restart. A call that was granted before the save may be reported after the restore.
 

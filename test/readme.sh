@@ -93,7 +93,7 @@ test "$(./job && ./job)" = "$(printf '100ms\n20.001ms')"
 # And as a service that's sent SIGTERM while it waits. It then takes 6s to finish its work, which is
 # longer than `as_cleanup` would allow.
 rm timeouts.save
-write_example 2 -e '/^import sockets/a import tasks' -e '/Grant and report/c\
+write_example 2 -e '/Grant and report/c\
     learned = timeouts.recommend("search")\
     Console.print("{learned.timeout}, {learned.status}")\
     if learned.status is :too_few_calls {\
