@@ -181,6 +181,15 @@ If the deadline isn't your task's own, pass `deadline - start` as the time left.
 - Once a kind's trial has had to wait, its later ones fall due at intervals that are drawn from a fixed seed. So each call that has time for a trial has about a `trial_share` chance of one, or more, wherever it comes in a repeating pattern. The same calls still get the same trials.
 - A time left of zero or less is refused. So is any other below `min`, since no timeout within your bounds would fit it. A refusal changes nothing.
 
+## Raising an alarm
+```stet
+import scope/timeouts { Timeouts }
+
+fn is_in_trouble(timeouts: Timeouts, kind: Str) -> Bool {
+  timeouts.curve(kind).last() is some(point) and point.completed < 0.5
+}
+```
+
 ## Policy
 | Setting | Default | Meaning |
 |-|-|-|

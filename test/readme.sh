@@ -1,7 +1,8 @@
 #!/bin/sh
 # People copy README.md's examples. The first has to report every call that it's granted, the
-# second has to keep what it learned, and the third has to meet its deadline. This takes them from
-# the README itself, and tries them in a new project. It runs in the package's folder.
+# second has to keep what it learned, the third has to meet its deadline and say how each call ended,
+# and the fourth has to notice an outage. This takes them from the README itself, and tries them in
+# a new project. It runs in the package's folder.
 set -eu
 
 package=$PWD
@@ -115,3 +116,6 @@ expect_output '40ms, finished\n30ms, finished\n10ms, timed_out\na call with 0s l
 
 write_example 3 -e 's/sleep(20ms)/sleep(700ms)/'
 run_tests deadline
+
+write_example 4 -e ''
+run_tests alarm

@@ -1,0 +1,36 @@
+// Tests of README.md's fourth example.
+
+import scope/timeouts { Policy, Recommendation }
+
+const policy = Policy { min: 10ms, max: 60s, initial: 50ms }
+const hang = 24h
+
+// Makes a call that needs this long, and is cut off at exactly its timeout.
+fn call(edit timeouts: Timeouts, needed: Duration, time_left: Duration?) {
+  timeout = match time_left {
+    some(left) => timeouts.grant_within("op", left).timeout
+    none => timeouts.grant("op").timeout
+  }
+
+  timeouts.report("op", if needed < timeout { :finished } else { :timed_out }, min(needed, timeout))
+}
+
+fn expect_quiet(edit timeouts: Timeouts, count: Size, time_left: Duration?) {
+  for turn in 0..count {
+    call(edit timeouts, (turn % 40 + 1) * 1ms, time_left)
+    expect not is_in_trouble(timeouts, "op")
+  }
+}
+
+test "the alarm goes off when calls with little time left hang, and not when they're healthy" {
+  var timeouts = Timeouts.new(policy)
+  expect not is_in_trouble(timeouts, "op")
+  expect_quiet(edit timeouts, 2000, none)
+
+  var healthy = copy timeouts
+  expect_quiet(edit healthy, 900, 30ms)
+
+  for _ in 0..900 { call(edit timeouts, hang, 30ms) }
+  expect timeouts.recommend("op") == Recommendation { timeout: 40.001ms, status: :on_target }
+  expect is_in_trouble(timeouts, "op")
+}
