@@ -1,6 +1,7 @@
 // Tests of README.md's fourth example.
 
-import scope/timeouts { Policy, Recommendation }
+import random
+import scope/timeouts { Outcome, Policy, Recommendation }
 
 const policy = Policy { min: 10ms, max: 60s, initial: 50ms }
 const hang = 24h
@@ -33,4 +34,21 @@ test "the alarm goes off when calls with little time left hang, and not when the
   for _ in 0..900 { call(edit timeouts, hang, 30ms) }
   expect timeouts.recommend("op") == Recommendation { timeout: 40.001ms, status: :on_target }
   expect is_in_trouble(timeouts, "op")
+}
+
+test "it's on once most of the window hung, and off once most finished, whatever came before" (
+  seed: Int,
+) {
+  var rng = random.new(seed)
+  window = rng.between(1, 60)
+  var timeouts = Timeouts.new(Policy { ..policy, window, min_calls: rng.between(1, window) })
+  for _ in 0..10 {
+    (is_down, cancels, longest) = (rng.chance(0.5), rng.float(), 10 << rng.below(10))
+    for _ in 0..rng.between(window / 2 + 1, window) {
+      cutoff: Outcome = if rng.chance(cancels) { :canceled } else { :timed_out }
+      timeouts.report("op", if is_down { cutoff } else { :finished }, rng.below(longest) * 1ms)
+    }
+
+    expect is_in_trouble(timeouts, "op") == is_down
+  }
 }
