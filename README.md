@@ -62,7 +62,7 @@ The package reads no clock, touches no files and runs no calls itself. Most call
 
 The extra microsecond is there because a deadline cuts off a call that ties with it. For the same reason, if you measure or set timeouts in coarser units, round up.
 
-The timeout sits right at the target, so a healthy operation is `:not_reached` some of the time, until a trial sees further. To raise an alarm, look at how far short the last point of `curve(kind)` falls. Look at its `at_risk` too, since a single trial that finishes beyond every cutoff takes the curve to 1.
+The timeout sits right at the target, so a healthy operation is `:not_reached` some of the time, until a trial sees further. To notice an outage, see "Raising an alarm".
 
 `trial_share` limits the grants that are longer than the recommended timeout. With a share of 0 there's nothing to undo a dip, and the timeout settles somewhat short of the target.
 
@@ -182,13 +182,20 @@ If the deadline isn't your task's own, pass `deadline - start` as the time left.
 - A time left of zero or less is refused. So is any other below `min`, since no timeout within your bounds would fit it. A refusal changes nothing.
 
 ## Raising an alarm
+This goes off when more than half of the calls in a kind's window timed out or were canceled.
+
 ```stet
 import scope/timeouts { Timeouts }
 
 fn is_in_trouble(timeouts: Timeouts, kind: Str) -> Bool {
-  timeouts.curve(kind).last() is some(point) and point.completed < 0.5
+  curve = timeouts.curve(kind)
+  curve.sum(point => point.cut_off) > curve.sum(point => point.finished)
 }
 ```
+
+Short deadlines alone can set it off too, since a call that had too little time looks just like one that hung. So can callers who give up, or a new kind's first few calls.
+
+Don't go by the status, or by the curve's `completed`. If the calls that hang have little time left, a few older ones that ran longer and finished can keep the kind `:on_target`, and its curve at 1.
 
 ## Policy
 | Setting | Default | Meaning |
