@@ -1,10 +1,10 @@
 # Notes
 
 ## Open questions about the spec
-- What should a call get if its time left is above zero but below `min`? The ticket on time left
-  would grant that time, but rule 3 and SPEC.md keep every timeout within the bounds, and the ticket
-  doesn't lift that. Granting `min` would break rule 16. So for now the call is refused, like one
-  with no time left. To grant it instead, rule 3 needs an exception.
+- Should a long trial ever stop counting, if every trial since has been shortened? A report doesn't
+  say which grant it's for, so a kind can't tell whether that trial is still running, and rule 19
+  keeps it. The cost is that a call which is reported late can count for up to its length, even in
+  a later outage, and so make the next trial skip ahead. A trial of full length ends that.
 
 The owner has decided these, and README.md gives their limits:
 - In an outage, only trials wait longer.
@@ -15,6 +15,13 @@ The owner has decided these, and README.md gives their limits:
 - Only a window of each kind's latest calls counts.
 - A save is trusted however old it is.
 - Each copy that's restored from one save has its own share of trials.
+- A call with less than `min` left is refused.
+- After a run of short deadlines, one finish can cut everyone's timeout.
+- A kind can stay `:on_target` while calls with little time left hang.
+- Short slow spells that come further apart than the window may never be learned.
+- While too many calls hang to reach the target, one slow finish holds the timeout up.
+- A small window settles short of the target.
+- The restart example replaces a save whose format it doesn't know.
 
 ## Rules that must always hold
 1. A call that timed out or was canceled is never counted as finishing at its cutoff.
@@ -49,8 +56,6 @@ The owner has decided these, and README.md gives their limits:
 - Trials come at uneven intervals, and the same calls always get the same ones.
 - A report doesn't say which grant it's for, so trials climb from the times that are reported. A
   trial that's reported as timed out before its timeout counts only for that shorter wait.
-- Nor can a kind tell whether a long trial is still running. So while every trial since has been
-  shortened, any call that's reported late can count for that long one's length, however old it is.
 - A trial whose time left is exactly its length isn't shortened.
 - A grant's `status` is that of the recommended timeout, even if the grant is longer or shorter.
 - A trial that falls due while the recommended timeout is `max` is dropped, whatever the time left.

@@ -123,9 +123,10 @@ A changed policy applies at once. For each kind:
 
 A save is refused whole. The `SaveError` is `:unknown_format` if it begins with a mark that this version doesn't know, and otherwise `:damaged`, as when it's empty, cut short, added to or changed. Later versions will open today's saves. Earlier ones refuse a save as `:damaged` if one of its kinds has had a trial wait. The checksum is for accidents, and doesn't stop someone who can write your saves from choosing your timeouts, within your bounds.
 
-There are two limits:
+There are three limits:
 - A save is trusted however old it is.
 - Each copy that's restored from one save goes on as the original would have. So the trial share holds for each copy's whole history, and not for their sum.
+- The example replaces a save whose format it doesn't know, so going back from a later version loses what was learned. To keep it, copy the file before you go back, or have `load` rename a save that's refused.
 
 A save takes about 7 bytes a call. For a window of 100,000 calls, or 200 kinds of 1,000, we measured about 5 ms to save and 15 ms to restore.
 
@@ -210,6 +211,12 @@ Don't go by the status, or by the curve's `completed`. If the calls that hang ha
 
 The curve is an estimate. It assumes that a call which was cut off would have gone on like the others that ran that long, and it can't resolve a target finer than its window, so 0.999 needs a window of several thousand. A report takes time in proportion to the window: we measured about 7 µs at 1,000 calls, and 0.7 ms at 100,000.
 
+## Limits of what's learned
+- **After a run of short deadlines, one finish can cut everyone's timeout.** Once they fill the window, one call that finishes beyond their cutoffs speaks for all of them. After 1,000 calls with 30 ms left, a finish in 35 ms took a timeout from about 195 ms to 35.001 ms, and trials had to raise it again. Give calls with short deadlines their own kind, or make `window` well over the longest such run.
+- **Short slow spells that come further apart than the window may never be learned.** The kind is back on target between them, so trials start their climb again each time. Where the last 100 of every 2,000 calls needed 5 s, none of those finished. Make `window` reach from one spell to the next: with 2,000, 98% of them did. Or raise `min` to what they need.
+- **While too many calls hang to reach the target, one slow finish holds the timeout up,** even after it has left the window, since the timeout only shrinks to one that's on target. With 3% hanging, one finish in 30 s kept it at 30 s. Set a `target` that the other calls can meet, or a `max` that you can afford to wait. `forget(kind)` frees one that's stuck.
+- **A small window settles short of the target.** At a target of 99%, about 95% to 96% of calls finished with a window of 100, and 98.8% with the default. Use a larger `window`, or a `min` near the timeout that you expect.
+
 ## What's proved
 Each of these holds for any policy that's accepted, and any calls, with or without a time left, reported in any order, with any restarts under that policy among them. A kind's "latest calls" are the last `window` that were reported, or were kept by a restore.
 
@@ -225,7 +232,7 @@ Each of these holds for any policy that's accepted, and any calls, with or witho
 - However many calls hang, at most `trial_share` of a kind's grants are both longer than `initial` and more than 1 µs past every call that had finished.
 - A kind does get its trials. While its timeout is below `max` and it isn't forgotten, any run of its grants is less than two trials short of its share. Calls with no more time left than the recommended timeout are left out of that count.
 - Trials climb while a kind stays `:not_reached`, whatever the window. If a trial runs for its whole timeout, and is reported as timed out before the next trial is granted, the next is longer, unless `max` or its call's time left limits it.
-- A shortened trial never sets back the climb. However many are granted while a trial runs for its whole timeout, the first trial after it's reported as timed out is longer than it, on the same terms.
+- Granting a shortened trial never sets back the climb. However many are granted while a trial runs for its whole timeout, the first trial after it's reported as timed out is longer than it, on the same terms. That leaves out a run during which the kind is forgotten, or has a shorter trial that no time left shortened.
 - Nothing done to one kind changes another, and a refused grant or report changes nothing.
 - `kinds` lists just the kinds that have had a grant or an accepted report and weren't then forgotten, once each, in the order of their bytes.
 - A policy is refused only if it breaks a rule that a `PolicyError` names, and is always refused if it does. `restore` refuses it whatever the save is.
@@ -238,19 +245,20 @@ And of saves:
 - Whatever bytes you restore, under whatever policy, the call ends and doesn't panic, so long as memory doesn't run out. They're refused, or every timeout is within your new bounds and every status is true of the calls kept.
 - A save that's cut short, has bytes added at its end or has one byte changed is never accepted.
 
-It isn't proved that trials find a slow call. The proofs say how many trials there are and how long each is, but not that the calls which need one get one, or how fast trials climb when they overlap. Both can go wrong when calls give a time left (see "With a deadline").
+It isn't proved that trials find a slow call. The proofs say how many trials there are and how long each is, but not that the calls which need one get one, or how fast trials climb when they overlap. Both are only tested.
 
 The proofs are about the calls as they're reported. They can't tell whether you report every call, or time it correctly, or whether the curve predicts your next calls. They assume the claims of Stet's own libraries.
 
 ## What's only tested
 - That a point's `completed` is close to the exact fraction: within 1e-12, for up to 1,000 calls.
 - That the timeout settles near the true quantile and follows a service that changes. With `grant`, this is tested with calls that are reported at once, and with calls that overlap, are reported out of order and run up to 2 ms over. With `grant_within`, it's tested only with calls that are reported at once.
-- That programs which never give a time left get their trials at the same grants as in earlier versions. The test has the first three, at the default share.
-- That trials reach every place in a repeating pattern of calls, if none gives a time left.
+- That programs which never give a time left get the same grants as in earlier versions, even from their saves. The test has 28,000 grants, at seven shares.
+- That trials reach every place in a repeating pattern of calls that has time for one. With a time left, this is tested on every pattern of up to 10 long and short calls, on those of up to 60 whose short calls come last, and on drawn patterns at shares from 1% to 100%.
+- That trials find a 5 s service within a minute, at 1,000 calls a second of which 1% have time for it.
 - That tasks can share one `Timeouts` through a port, and save it while calls are in flight.
 - That a save in today's format still opens, and that an unknown mark is `:unknown_format`.
 - That saving and restoring large sets take under a second (test/speed.stet).
 - That a restore makes no room for sizes that a save only claims. Its memory was measured by hand, and the worst that we found was 14 times the size of the save.
-- The wording of errors, that `new` and `restore` pass on the right one, the second and third examples, and the rest of the demo.
+- The wording of errors, that `new` and `restore` pass on the right one, which outcome the examples report, the other three examples, and the rest of the demo.
 
 The whole package is also compared with a plain model, under random policies with windows from 1 to 24, across restarts and changes of policy, and at the default window of 1,000. The curve is compared with a published one.
