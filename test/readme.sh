@@ -91,25 +91,35 @@ test "$(./job 2> log)" = 100ms
 grep 'starting afresh' log
 test "$(./job && ./job)" = "$(printf '100ms\n20.001ms')"
 
-# And as a service that's sent SIGTERM while it waits. It then takes 6s to finish its work, which is
-# longer than `as_cleanup` would allow.
-rm timeouts.save
-write_example 2 -e '/Grant and report/c\
+# Runs it as a service that's sent SIGTERM while it waits, and then ends its work with this
+# statement. Expects that exit code, and that its next run goes on from what it learned.
+expect_saved_at_sigterm() {
+  ending=$1 code=$2
+  rm -f timeouts.save waiting
+  write_example 2 -e '/Grant and report/c\
     learned = timeouts.recommend("search")\
     Console.print("{learned.timeout}, {learned.status}")\
     if learned.status is :too_few_calls {\
       for _ in 0..100 { timeouts.report("search", :finished, 20ms) }\
       io.save("waiting", "")\
       if tasks.sleep(60s) is :woke { fail NoAnswer {} }\
-      _ = tasks.uncanceled(10s, () => tasks.sleep(6s))\
+      '"$ending"'\
     }'
-stet build main.stet --dev -o service
-./service &
-service=$!
-while ! test -e waiting && kill -0 "$service"; do sleep 0.1; done
-kill -TERM "$service"
-wait "$service"
-test "$(./service)" = '20.001ms, on_target'
+  stet build main.stet --dev -o service
+  ./service &
+  service=$!
+  while ! test -e waiting && kill -0 "$service"; do sleep 0.1; done
+  kill -TERM "$service"
+  wait "$service" && exited=0 || exited=$?
+  test "$exited" = "$code"
+  test "$(./service)" = '20.001ms, on_target'
+}
+
+# It takes 6s to finish its work, which is longer than `as_cleanup` would allow.
+expect_saved_at_sigterm '_ = tasks.uncanceled(10s, () => tasks.sleep(6s))' 0
+
+# The signal makes its call fail, and it passes that on, so it ends as one that the signal killed.
+expect_saved_at_sigterm 'fail NoAnswer {}' 143
 
 write_example 3 -e ''
 expect_output '40ms, finished\n30ms, finished\n10ms, timed_out\na call with 0s left has no time to run\n'
