@@ -121,6 +121,15 @@ expect_saved_at_sigterm '_ = tasks.uncanceled(10s, () => tasks.sleep(6s))' 0
 # The signal makes its call fail, and it passes that on, so it ends as one that the signal killed.
 expect_saved_at_sigterm 'fail NoAnswer {}' 143
 
+# The proof covers the other ways that its work can end, such as an error with no signal.
+write_example 2 -e '/^fn main() {$/a\
+  claim after Timeouts.report(_, _, _, _) returned _ { io.save called }' -e '/Grant and report/c\
+    timeouts.report("search", :finished, 20ms)\
+    if tasks.sleep(1s) is not :woke { fail NoAnswer {} }'
+grep -q 'claim after' main.stet
+stet needs main.stet --fix
+stet prove main.stet
+
 write_example 3 -e ''
 expect_output '40ms, finished\n30ms, finished\n10ms, timed_out\na call with 0s left has no time to run\n'
 
