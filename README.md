@@ -99,18 +99,30 @@ fn load() -> Timeouts {
   }
 }
 
+// After a signal the task is canceled, and a bare `io.save` would fail.
+fn store(timeouts: Timeouts) { tasks.uncanceled(10s, () => io.save(file, timeouts.save())) }
+
+fn work(edit timeouts: Timeouts) {
+  // Grant and report calls here, as above, until the work ends or a signal cancels it.
+  Console.print("{timeouts.recommend("search").timeout}")
+  if tasks.sleep(1s) is not :woke { fail NoAnswer {} }
+}
+
 fn main() {
   var timeouts = load()
   _ = sockets.until_signal([:term, :int], 30s, () => {
-    // Grant and report calls here, as above, until the work ends or a signal cancels it.
+    // A call that the signal cancels may fail, and that mustn't skip the save.
+    work(edit timeouts) catch e {
+      store(timeouts)
+      fail e
+    }
 
-    // After a signal this task is canceled, and a bare `io.save` would fail.
-    tasks.uncanceled(10s, () => io.save(file, timeouts.save()))
+    store(timeouts)
   })
 }
 ```
 
-This program has 30 s from the signal to end its work and save. Keep that within the time that whatever stops it allows.
+This program has 30 s from the signal to end its work and save. Keep that within the time that whatever stops it allows. It saves even if its work fails, but not if it panics or is killed, so have a service save now and then too.
 
 With the policy that it was saved under, everything goes on as if there had been no restart. A call that was granted before the save may be reported after the restore.
 
@@ -237,6 +249,7 @@ Each of these holds for any policy that's accepted, and any calls, with or witho
 - `kinds` lists just the kinds that have had a grant or an accepted report and weren't then forgotten, once each, in the order of their bytes.
 - A policy is refused only if it breaks a rule that a `PolicyError` names, and is always refused if it does. `restore` refuses it whatever the save is.
 - The demo's `timed_search` reports every call that it's granted, even one that fails. The first example never ends with a grant that has no report after it. test/readme.sh proves that, and also runs the example and counts its reports.
+- Once its work has reported a call, the restart example tries to save, whether that work then returns or fails. test/readme.sh proves that too. That the save succeeds after SIGTERM is only tested.
 
 And of saves:
 
@@ -259,6 +272,6 @@ The proofs are about the calls as they're reported. They can't tell whether you 
 - That a save in today's format still opens, and that an unknown mark is `:unknown_format`.
 - That saving and restoring large sets take under a second (test/speed.stet).
 - That a restore makes no room for sizes that a save only claims. Its memory was measured by hand, and the worst that we found was 14 times the size of the save.
-- The wording of errors, that `new` and `restore` pass on the right one, which outcome the examples report, the other three examples, and the rest of the demo.
+- The wording of errors, that `new` and `restore` pass on the right one, which outcome the examples report, and the rest of the examples and the demo.
 
 The whole package is also compared with a plain model, under random policies with windows from 1 to 24, across restarts and changes of policy, and at the default window of 1,000. The curve is compared with a published one.

@@ -80,7 +80,7 @@ stet prove main.stet
 
 # The second example, as a job that makes 40 calls a run and needs 100 to learn from.
 rm main.tests
-write_example 2 -e '/Grant and report/c\
+write_example 2 -e '/Grant and report/,/NoAnswer/c\
     for _ in 0..40 { timeouts.report("search", :finished, 20ms) }\
     Console.print("{timeouts.recommend("search").timeout}")'
 stet build main.stet --dev -o job
@@ -96,7 +96,7 @@ test "$(./job && ./job)" = "$(printf '100ms\n20.001ms')"
 expect_saved_at_sigterm() {
   ending=$1 code=$2
   rm -f timeouts.save waiting
-  write_example 2 -e '/Grant and report/c\
+  write_example 2 -e '/Grant and report/,/NoAnswer/c\
     learned = timeouts.recommend("search")\
     Console.print("{learned.timeout}, {learned.status}")\
     if learned.status is :too_few_calls {\
@@ -123,12 +123,14 @@ expect_saved_at_sigterm 'fail NoAnswer {}' 143
 
 # The proof covers the other ways that its work can end, such as an error with no signal.
 write_example 2 -e '/^fn main() {$/a\
-  claim after Timeouts.report(_, _, _, _) returned _ { io.save called }' -e '/Grant and report/c\
+  claim after Timeouts.report(_, _, _, _) returned _ { io.save called }' -e '/Grant and report/,/NoAnswer/c\
     timeouts.report("search", :finished, 20ms)\
     if tasks.sleep(1s) is not :woke { fail NoAnswer {} }'
 grep -q 'claim after' main.stet
+cp package.stet without_limits  # The limits that this example needs don't fit the later ones.
 stet needs main.stet --fix
 stet prove main.stet
+mv without_limits package.stet
 
 write_example 3 -e ''
 expect_output '40ms, finished\n30ms, finished\n10ms, timed_out\na call with 0s left has no time to run\n'
