@@ -1,8 +1,8 @@
 #!/bin/sh
 # People copy README.md's examples. The first has to report every call that it's granted, the
-# second has to keep what it learned, the third has to meet its deadline and say how each call ended,
-# and the fourth has to notice an outage. This takes them from the README itself, and tries them in
-# a new project. It runs in the package's folder.
+# second has to keep what it learned, the third has to meet its deadline and say how each call
+# ended, and the fourth has to notice an outage. This takes them from the README itself, and tries
+# them in a new project. It runs in the package's folder.
 set -eu
 
 package=$PWD

@@ -33,7 +33,6 @@ fn ask_round(edit timeouts: Timeouts, pattern: [Duration], edit trials: List<Int
 }
 
 // Whether trials reach just the places that have time for one, within this many rounds.
-// other.
 fn reaches_all(pattern: [Duration], rounds: Size) -> Bool {
   var timeouts = Timeouts.new(policy), trials = List.filled(pattern.size, 0)
   has_room = pattern.map(time_left => time_left > 50ms)
