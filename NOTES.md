@@ -1,56 +1,28 @@
 # Notes
 
 ## Open questions about the spec
-- Should a long trial ever stop counting, if every trial since has been shortened? A report doesn't
-  say which grant it's for, so a kind can't tell whether that trial is still running, and rule 19
-  keeps it. The cost is that a call which is reported late can count for up to its length, even in
-  a later outage, and so make the next trial skip ahead. A trial of full length ends that.
-
-The owner has decided these, and README.md gives their limits:
-- In an outage, only trials wait longer.
-- One finished call can be enough to be on target, as in the textbook's curve.
-- A call counts only once it's reported.
-- Canceled calls take places in the window, and don't count toward `min_calls`.
-- The share of trials is a share of each kind's grants.
-- Only a window of each kind's latest calls counts.
-- A save is trusted however old it is.
-- Each copy that's restored from one save has its own share of trials.
-- A call with less than `min` left is refused.
-- After a run of short deadlines, one finish can cut everyone's timeout.
-- A kind can stay `:on_target` while calls with little time left hang.
-- Short slow spells that come further apart than the window may never be learned.
-- While too many calls hang to reach the target, one slow finish holds the timeout up.
-- A small window settles short of the target.
-- The restart example replaces a save whose format it doesn't know.
+There are none.
 
 ## Rules that must always hold
 1. A call that timed out or was canceled is never counted as finishing at its cutoff.
-2. When the curve doesn't reach the target, the answer says so.
-3. Every timeout stays within my bounds, even a trial's.
-4. Long trials never exceed their allowed share. If I restore under another share, it counts from
-   there.
-5. When the curve does reach the target, I get the shortest timeout in my bounds that meets it,
-   given that a call which ties with its deadline is cut off.
-6. My timeout never shrinks unless the curve shows that the shorter one meets the target, or I
-   restore under a changed policy.
-7. Calls of one kind never change another kind's timeout.
-8. My recommended timeout only rises to let a call finish, or when I restore under a changed policy.
-   A report never raises it more than 1 µs past the slowest of the latest calls that finished.
-9. However long an outage lasts, the calls that get more than the recommended timeout stay within
-   my trial share, and none gets more than `max`.
-10. While a kind stays `:not_reached`, once its latest trial has timed out, the next is longer, up
-    to `max` or its call's time left, whatever my window.
-11. With the same policy, saving and restoring at any moment changes no later answer.
-12. Whatever bytes I restore, under whatever policy, they're refused, or every timeout is within my
-    new bounds and every status is true of the calls kept.
-13. A save that's cut short or has one byte changed is never accepted.
-14. No bytes crash the program, or make it use memory out of proportion to their size.
-15. Later versions open today's saves.
-16. A call is never granted more than the time that it has left.
-17. If I never give a time left, every answer is as it was before I could give one, even from an
-    earlier version's save.
-18. In a repeating pattern, calls with little time left never shut the others out of trials.
-19. A shortened trial never sets back the climb.
+2. When the curve doesn't reach the target, the answer says so. When it does, I get the shortest
+   timeout in my bounds that meets it, given that a call which ties with its deadline is cut off.
+3. Every timeout stays within my bounds, even a trial's, and the calls that get more than the
+   recommended timeout stay within my trial share, however long an outage lasts. Whatever bytes I
+   restore, under whatever policy, they're refused, or the new bounds hold and every status is true
+   of the calls kept. If I restore under another share, it counts from there.
+4. Unless I restore under a changed policy, my recommended timeout only shrinks to one that the
+   curve shows to meet the target, and only rises to let a call finish. A report never raises it
+   more than 1 µs past the slowest of the latest calls that finished.
+5. Calls of one kind never change another kind's timeout.
+6. While a kind stays `:not_reached`, once its latest trial has timed out, the next is longer, up to
+   `max` or its call's time left, whatever my window. A shortened trial never sets back that climb.
+7. A call is never granted more than the time that it has left.
+8. In a repeating pattern, calls with little time left never shut the others out of trials.
+9. With the same policy, saving and restoring at any moment changes no later answer.
+10. A save that's cut short or has one byte changed is never accepted.
+11. No bytes crash the program, or make it use memory out of proportion to their size.
+12. Later versions open today's saves.
 
 ## Other rules that a user would notice
 - Trials come at uneven intervals, and the same calls always get the same ones.

@@ -227,6 +227,7 @@ The curve is an estimate. It assumes that a call which was cut off would have go
 - **After a run of short deadlines, one finish can cut everyone's timeout.** Once they fill the window, one call that finishes beyond their cutoffs speaks for all of them. After 1,000 calls with 30 ms left, a finish in 35 ms took a timeout from about 195 ms to 35.001 ms, and trials had to raise it again. Give calls with short deadlines their own kind, or make `window` well over the longest such run.
 - **Short slow spells that come further apart than the window may never be learned.** The kind is back on target between them, so trials start their climb again each time. Where the last 100 of every 2,000 calls needed 5 s, none of those finished. Make `window` reach from one spell to the next: with 2,000, 98% of them did. Or raise `min` to what they need.
 - **While too many calls hang to reach the target, one slow finish holds the timeout up,** even after it has left the window, since the timeout only shrinks to one that's on target. With 3% hanging, one finish in 30 s kept it at 30 s. Set a `target` that the other calls can meet, or a `max` that you can afford to wait. `forget(kind)` frees one that's stuck.
+- **A long trial goes on counting while every trial since has been shortened.** A report doesn't say which grant it's for, so a kind can't tell whether that trial is still running. A call that's reported late can then count for up to that trial's length, even in a later outage, and make the next trial skip ahead. A trial of full length ends that, so let some calls have time for one, or report no more than the timeout for a call that timed out.
 - **A small window settles short of the target.** At a target of 99%, about 95% to 96% of calls finished with a window of 100, and 98.8% with the default. Use a larger `window`, or a `min` near the timeout that you expect.
 
 ## What's proved
