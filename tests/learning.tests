@@ -3,21 +3,9 @@
 import random { Rng }
 import tasks
 import timeouts { Policy, Recommendation, Timeouts }
+import ./helpers { call, calls, hang }
 
 const policy = Policy { min: 1ms, max: 60s, target: 0.9, window: 200, min_calls: 20 }
-
-// Makes a call that needs this long, for a caller who gives up at `patience`.
-fn call(edit timeouts: Timeouts, needed: Duration, patience: Duration = forever) {
-  timeout = timeouts.grant("op").timeout
-  expect policy.min <= timeout <= policy.max
-  if needed < timeout and needed <= patience {
-    timeouts.report("op", :finished, needed)
-  } else if patience < timeout {
-    timeouts.report("op", :canceled, patience)
-  } else {
-    timeouts.report("op", :timed_out, timeout)
-  }
-}
 
 fn up_to(edit rng: Rng, longest: Duration) -> Duration { rng.below(longest.micros()) * 1us }
 
@@ -31,7 +19,7 @@ fn mean_timeout(
   var total = 0s
   for _ in 0..1000 {
     patience = if rng.chance(cancels) { up_to(edit rng, longest) } else { forever }
-    call(edit timeouts, up_to(edit rng, longest), patience)
+    _ = call(edit timeouts, up_to(edit rng, longest), patience: patience)
     total += timeouts.recommend("op").timeout
   }
 
@@ -57,7 +45,7 @@ test "it follows a service that slows down tenfold and then recovers" {
 
 test "without trials it can't see beyond its cutoff, and says so" {
   var timeouts = Timeouts.new(Policy { ..policy, initial: 50ms, trial_share: 0 })
-  for _ in 0..500 { call(edit timeouts, 80ms) }
+  _ = calls(edit timeouts, 500, 80ms)
   expect timeouts.recommend("op") == Recommendation { timeout: 50ms, status: :not_reached }
 }
 
@@ -65,7 +53,7 @@ test "trials find slow calls that come at a fixed interval" {
   slow_turn = each(0, 1)
   var timeouts = Timeouts.new(Policy { ..policy, initial: 50ms })
   for turn in 0..500 {
-    call(edit timeouts, if turn % 2 == slow_turn { 300ms } else { 10ms })
+    _ = call(edit timeouts, if turn % 2 == slow_turn { 300ms } else { 10ms })
   }
 
   expect timeouts.recommend("op") == Recommendation { timeout: 300.001ms, status: :on_target }
@@ -73,15 +61,15 @@ test "trials find slow calls that come at a fixed interval" {
 
 test "a service that hangs leaves the timeout where it was, and never meets the target" {
   var timeouts = Timeouts.new(Policy { ..policy, initial: 50ms })
-  for _ in 0..500 { call(edit timeouts, 24h) }
+  _ = calls(edit timeouts, 500, hang)
   expect timeouts.recommend("op") == Recommendation { timeout: 50ms, status: :not_reached }
 }
 
 test "callers who all give up early don't shrink the timeout" {
   var timeouts = Timeouts.new(policy)
-  for _ in 0..200 { call(edit timeouts, 80ms) }
+  _ = calls(edit timeouts, 200, 80ms)
   for _ in 0..500 {
-    call(edit timeouts, 80ms, patience: 5ms)
+    _ = call(edit timeouts, 80ms, patience: 5ms)
     expect timeouts.recommend("op").timeout == 80.001ms
   }
 }

@@ -3,6 +3,7 @@
 
 import codec
 import timeouts { Policy, Recommendation, Timeouts }
+import ./helpers { calls, hang, trial_lengths, trial_places }
 
 const policy = Policy {
   min: 10ms,
@@ -71,16 +72,8 @@ const with_waiting_trial = """
 
 test "plain grants go on as they did from a save in which a trial was waiting" {
   var restored = Timeouts.restore(policy, save_of(with_waiting_trial))
-  var places = List<Int>(), lengths = List<Duration>()
   restored.report("op", :timed_out, 5s)
-  for place in 1..=30 {
-    grant = restored.grant("op")
-    restored.report("op", :timed_out, grant.timeout)
-    if not grant.is_trial { continue }
-    places.push(place)
-    lengths.push(grant.timeout)
-  }
-
-  expect places == [1, 3, 10, 12, 15, 21, 24, 30]
-  expect lengths == [160ms, 320ms, 640ms, 1.28s, 2.56s, 5.12s, 10.24s, 20.48s]
+  grants = calls(edit restored, 30, hang)
+  expect trial_places(grants) == [1, 3, 10, 12, 15, 21, 24, 30]
+  expect trial_lengths(grants) == [160ms, 320ms, 640ms, 1.28s, 2.56s, 5.12s, 10.24s, 20.48s]
 }

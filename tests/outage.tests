@@ -2,53 +2,15 @@
 
 import random
 import timeouts { Grant, Outcome, Policy, Recommendation, Timeouts }
+import ./helpers { call, calls, hang, next_trial, others_get, trial_lengths }
 
 const policy = Policy { min: 10ms, max: 60s, initial: 50ms }
-const hang = 24h
-
-// Makes a call that needs this long, and is cut off at exactly the timeout that it's granted.
-fn call(edit timeouts: Timeouts, needed: Duration) -> Grant {
-  grant = timeouts.grant("op")
-  if needed < grant.timeout {
-    timeouts.report("op", :finished, needed)
-  } else {
-    timeouts.report("op", :timed_out, grant.timeout)
-  }
-
-  grant
-}
-
-fn calls(edit timeouts: Timeouts, count: Size, needed: Duration) -> List<Grant> {
-  var grants = List<Grant>()
-  for _ in 0..count { grants.push(call(edit timeouts, needed)) }
-
-  grants
-}
-
-// Makes calls that time out until one gets a trial, which isn't reported. Returns its length.
-fn hang_until_trial(edit timeouts: Timeouts) -> Duration {
-  for _ in 0..100 {
-    grant = timeouts.grant("op")
-    if grant.is_trial { return grant.timeout }
-    timeouts.report("op", :timed_out, grant.timeout)
-  }
-
-  panic("no trial came")
-}
-
-fn trials_in(grants: [Grant]) -> List<Duration> {
-  grants.filter(grant => grant.is_trial).map(grant => grant.timeout)
-}
-
-fn others_get(grants: [Grant], timeout: Duration) -> Bool {
-  grants.all(grant => grant.is_trial or grant.timeout == timeout)
-}
 
 const climb = [200ms, 400ms, 800ms, 1.6s, 3.2s, 6.4s, 12.8s, 25.6s, 51.2s]
 
 // Expects these trials to begin with `first`, and all the rest to get max.
 fn expect_trials(grants: [Grant], first: [Duration]) {
-  trials = trials_in(grants)
+  trials = trial_lengths(grants)
   expect trials.size > first.size and trials[..first.size] == first
   expect trials[first.size..].all(trial => trial == 60s)
 }
@@ -64,17 +26,17 @@ test "in an outage, only the trials' share of calls wait longer" {
   grants = calls(edit timeouts, 2000, hang)
   expect grants.count(grant => grant.timeout > 50ms) <= 100
   expect others_get(grants, 50ms)
-  expect trials_in(grants[..100]) == [100ms, 100ms, 100ms, 100ms]
+  expect trial_lengths(grants[..100]) == [100ms, 100ms, 100ms, 100ms]
   expect_trials(grants[100..], climb)
   expect timeouts.recommend("op") == Recommendation { timeout: 50ms, status: :not_reached }
 }
 
 test "a trial that finishes in an outage raises the timeout just past it" {
   var timeouts = after_outage()
-  _ = hang_until_trial(edit timeouts)
+  _ = next_trial(edit timeouts, others_time_out: true)
   timeouts.report("op", :finished, 80ms)
   expect timeouts.recommend("op") == Recommendation { timeout: 80.001ms, status: :not_reached }
-  expect hang_until_trial(edit timeouts) == 60s
+  expect next_trial(edit timeouts, others_time_out: true) == 60s
 }
 
 test "once a service has recovered, trials start again from its timeout" {
@@ -83,11 +45,11 @@ test "once a service has recovered, trials start again from its timeout" {
   expect timeouts.recommend("op") == Recommendation { timeout: 20.001ms, status: :on_target }
 
   var healthy = copy timeouts
-  expect trials_in(calls(edit healthy, 40, 20ms)).first() == 40.002ms
+  expect trial_lengths(calls(edit healthy, 40, 20ms)).first() == 40.002ms
 
   grants = calls(edit timeouts, 2000, hang)
   expect others_get(grants, 20.001ms)
-  var steps = trials_in(grants)
+  var steps = trial_lengths(grants)
   steps.dedup()
   expect steps == [1, 2, 4, 8, 16, 32, 64, 128, 256, 512, 1024].map(n => 40.002ms * n) + [60s]
 }
@@ -95,17 +57,17 @@ test "once a service has recovered, trials start again from its timeout" {
 test "trials find a service that's much slower than the timeout" {
   var timeouts = Timeouts.new(policy)
   early = calls(edit timeouts, 100, 700ms)
-  expect others_get(early, 50ms) and trials_in(early) == [100ms, 100ms, 100ms, 100ms]
+  expect others_get(early, 50ms) and trial_lengths(early) == [100ms, 100ms, 100ms, 100ms]
 
   var search = List<Grant>()
-  while trials_in(search).size < 3 { search.push(call(edit timeouts, 700ms)) }
+  while trial_lengths(search).size < 3 { search.push(call(edit timeouts, 700ms)) }
 
-  expect others_get(search, 50ms) and trials_in(search) == [200ms, 400ms, 800ms]
+  expect others_get(search, 50ms) and trial_lengths(search) == [200ms, 400ms, 800ms]
   expect timeouts.recommend("op") == Recommendation { timeout: 700.001ms, status: :on_target }
 
   later = calls(edit timeouts, 2000, 700ms)
   expect others_get(later, 700.001ms)
-  expect trials_in(later).size >= 99 and trials_in(later).all(trial => trial == 1400.002ms)
+  expect trial_lengths(later).size >= 99 and trial_lengths(later).all(trial => trial == 1400.002ms)
 }
 
 test "the next trial climbs from how long the last one waited, up to what it was granted" {
@@ -116,17 +78,17 @@ test "the next trial climbs from how long the last one waited, up to what it was
   )
 
   var timeouts = Timeouts.new(Policy { ..policy, min_calls: 1 })
-  expect hang_until_trial(edit timeouts) == 100ms
+  expect next_trial(edit timeouts, others_time_out: true) == 100ms
   timeouts.report("op", outcome, elapsed)
   expect timeouts.recommend("op") == Recommendation { timeout: 50ms, status: :not_reached }
-  expect hang_until_trial(edit timeouts) == next
+  expect next_trial(edit timeouts, others_time_out: true) == next
 }
 
 test "a wait counts for nothing before the first trial" {
   var timeouts = Timeouts.new(Policy { ..policy, min_calls: 1 })
   timeouts.report("op", each(Outcome.timed_out, :canceled), 5s)
-  expect hang_until_trial(edit timeouts) == 100ms
-  expect hang_until_trial(edit timeouts) == 100ms
+  expect next_trial(edit timeouts, others_time_out: true) == 100ms
+  expect next_trial(edit timeouts, others_time_out: true) == 100ms
 }
 
 test "trials climb even if each has left the window before the next" {

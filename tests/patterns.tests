@@ -2,7 +2,8 @@
 // time for one.
 
 import random
-import timeouts { Outcome, Policy, Rate, Recommendation, Timeouts }
+import timeouts { Policy, Rate, Recommendation, Timeouts }
+import ./helpers { call, restart }
 
 const policy = Policy { min: 10ms, max: 60s, initial: 50ms }
 
@@ -11,11 +12,9 @@ test "trials find the slow call in a request whose last calls have little time l
   for _ in 0..5000 {
     var time_left = 100ms, finished = 0
     for needed in [10ms, 60ms, 5ms, 5ms, 5ms] {
-      timeout = timeouts.grant_within("op", time_left).timeout
-      outcome: Outcome = if needed < timeout { :finished } else { :timed_out }
-      timeouts.report("op", outcome, min(needed, timeout))
+      timeout = call(edit timeouts, needed, time_left).timeout
       time_left -= min(needed, timeout)
-      if outcome is :finished { finished += 1 }
+      if needed < timeout { finished += 1 }
     }
 
     if finished == 5 { whole_requests += 1 }
@@ -92,7 +91,7 @@ test "with long and short calls by turns, trials keep their share, and a restart
     time_left = [1s, 30ms][turn % 2]
     grant = unbroken.grant_within("op", time_left)
     expect broken.grant_within("op", time_left) == grant
-    broken = Timeouts.restore(policy, broken.save())
+    restart(edit broken)
     if grant.is_trial { trials += 1 }
   }
 

@@ -4,26 +4,12 @@
 import timeouts {
   Grant, Outcome, Policy, PolicyError, Rate, Recommendation, SaveError, Status, Timeouts,
 }
+import ./helpers { calls, grants_of, hang, next_trial, others_get, restart, trial_lengths }
 
 const policy = Policy { min: 10ms, max: 60s, initial: 50ms }
 
-fn restart(edit timeouts: Timeouts) {
-  timeouts = Timeouts.restore(timeouts.policy, timeouts.save())
-}
-
 fn report_many(edit timeouts: Timeouts, kind: Str, count: Size, outcome: Outcome, ran: Duration) {
   for _ in 0..count { timeouts.report(kind, outcome, ran) }
-}
-
-fn time_out(edit timeouts: Timeouts, count: Size) -> List<Grant> {
-  var grants = List<Grant>()
-  for _ in 0..count {
-    grant = timeouts.grant("op")
-    timeouts.report("op", :timed_out, grant.timeout)
-    grants.push(grant)
-  }
-
-  grants
 }
 
 // The slowest call is the oldest, so the timeout shows which calls have left the window.
@@ -56,12 +42,11 @@ test "trials fall due and climb as ever, with a restart after every grant and ev
   }
 
   var unbroken = Timeouts.new(timeouts.policy)
-  expect grants == time_out(edit unbroken, 2000)
-  expect grants.all(grant => grant.is_trial or grant.timeout == 50ms)
+  expect grants == calls(edit unbroken, 2000, hang)
+  expect others_get(grants, 50ms)
 
   climb = [200ms, 400ms, 800ms, 1.6s, 3.2s, 6.4s, 12.8s, 25.6s, 51.2s]
-  expect grants.filter(grant => grant.is_trial).map(grant => grant.timeout)
-    == List.filled(at_first, 100ms) + climb + List.filled(at_max, 60s)
+  expect trial_lengths(grants) == List.filled(at_first, 100ms) + climb + List.filled(at_max, 60s)
 }
 
 test "a changed policy applies at once" {
@@ -78,20 +63,9 @@ test "a changed policy applies at once" {
   expect restored.curve("op").sum(point => point.finished + point.cut_off) == calls
 }
 
-fn grants_of(edit timeouts: Timeouts, count: Size) -> List<Grant> {
-  var grants = List<Grant>()
-  for _ in 0..count { grants.push(timeouts.grant("op")) }
-
-  grants
-}
-
-fn next_trial(edit timeouts: Timeouts) -> Duration? {
-  grants_of(edit timeouts, 40).first_where(grant => grant.is_trial)?.timeout
-}
-
 test "setting an initial timeout frees a kind that's stuck at max" {
   var stuck = Timeouts.new(Policy { ..policy, initial: none })
-  expect time_out(edit stuck, 200).all(grant => grant.timeout == 60s)
+  expect calls(edit stuck, 200, hang).all(grant => grant.timeout == 60s)
   restart(edit stuck)
   expect stuck.recommend("op") == Recommendation { timeout: 60s, status: :not_reached }
 
@@ -111,12 +85,8 @@ test "a kind that has only had grants starts at the new first timeout" {
 // A kind that was healthy, and whose trials have since climbed to max in an outage.
 fn restored_in_outage(changed: Policy) -> Timeouts {
   var original = Timeouts.new(policy)
-  for _ in 0..1000 {
-    _ = original.grant("op")
-    original.report("op", :finished, 20ms)
-  }
-
-  _ = time_out(edit original, 2000)
+  _ = calls(edit original, 1000, 20ms)
+  _ = calls(edit original, 2000, hang)
   restored = Timeouts.restore(changed, original.save())
   expect restored.recommend("op").status is :not_reached
   restored
@@ -147,7 +117,7 @@ test "under another trial share, trials fall due as for a new kind" {
 test "trials start again from the timeout if the new policy puts a kind on target" {
   (target, trial) = each<(Rate, Duration)>((0.5, 40.002ms), (0.99, 400ms))
   var original = Timeouts.new(Policy { ..policy, min_calls: 1 })
-  expect time_out(edit original, 60).count(grant => grant.is_trial) == 2
+  expect calls(edit original, 60, hang).count(grant => grant.is_trial) == 2
   report_many(edit original, "op", 60, :finished, 20ms)
 
   // One more cutoff leaves it short of either target.

@@ -1,51 +1,17 @@
 // What a call gets when it says how much time it has left.
 
 import timeouts { Grant, Policy, Recommendation, Timeouts, TooLittleTime }
+import ./helpers {
+  ask, call, calls, grants_of, hang, next_trial, others_get, restart, trial_lengths, trial_places,
+}
 
 const policy = Policy { min: 10ms, max: 60s, initial: 50ms }
-const hang = 24h
-
-fn plain_grants(edit timeouts: Timeouts, count: Size) -> List<Grant> {
-  var grants = List<Grant>()
-  for _ in 0..count { grants.push(timeouts.grant("op")) }
-
-  grants
-}
 
 // A plain grant would now be the kind's first trial.
 fn with_trial_due() -> Timeouts {
   var timeouts = Timeouts.new(policy)
-  _ = plain_grants(edit timeouts, 19)
+  _ = grants_of(edit timeouts, 19)
   timeouts
-}
-
-// Makes a call that needs this long and has 1s left, and is cut off at exactly its timeout.
-fn call(edit timeouts: Timeouts, needed: Duration) -> Grant {
-  grant = timeouts.grant_within("op", 1s)
-  if needed < grant.timeout {
-    timeouts.report("op", :finished, needed)
-  } else {
-    timeouts.report("op", :timed_out, grant.timeout)
-  }
-
-  grant
-}
-
-fn outage(edit timeouts: Timeouts) -> List<Grant> {
-  var grants = List<Grant>()
-  for _ in 0..2000 { grants.push(call(edit timeouts, hang)) }
-
-  grants
-}
-
-// Returns each trial's place, counting from 1, and its length.
-fn trials_in(grants: [Grant]) -> List<(Int, Duration)> {
-  var trials = List<(Int, Duration)>()
-  for at, grant in grants {
-    if grant.is_trial { trials.push((at + 1, grant.timeout)) }
-  }
-
-  trials
 }
 
 fn ordinary(timeout: Duration) -> Grant {
@@ -62,13 +28,14 @@ test "a call gets its time left if that's shorter, and the recommendation doesn'
   expect timeouts.recommend("op") == Recommendation { timeout: 50ms, status: :too_few_calls }
 }
 
-test "a trial that's shortened is still a trial, and the later ones aren't put back" {
+test "a trial that's shortened is still a trial, and doesn't move the later ones" {
   (time_left, length) =
     each((forever, 100ms), (1s, 100ms), (100ms, 100ms), (80ms, 80ms), (50.001ms, 50.001ms))
 
   var timeouts = with_trial_due()
   expect timeouts.grant_within("op", time_left) == trial(length)
-  expect trials_in(plain_grants(edit timeouts, 45)) == [(33, 100ms), (45, 100ms)]
+  later = grants_of(edit timeouts, 45)
+  expect trial_places(later) == [33, 45] and trial_lengths(later) == [100ms, 100ms]
 }
 
 test "a trial waits for a call that has time for it, and a restart doesn't move the later ones" {
@@ -76,16 +43,12 @@ test "a trial waits for a call that has time for it, and a restart doesn't move 
   plain = List<Duration?>.filled(46, none)
   var timeouts = Timeouts.new(policy), grants = List<Grant>()
   for time_left in plain[..19] + [some(50ms), some(40ms), some(20ms)] + plain {
-    grants.push(match time_left {
-      some(left) => timeouts.grant_within("op", left)
-      none => timeouts.grant("op")
-    })
-
-    if restarts { timeouts = Timeouts.restore(policy, timeouts.save()) }
+    grants.push(ask(edit timeouts, time_left))
+    if restarts { restart(edit timeouts) }
   }
 
   expect grants[19..22] == [ordinary(50ms), ordinary(40ms), ordinary(20ms)]
-  expect trials_in(grants) == [(23, 100ms), (46, 100ms), (61, 100ms)]
+  expect trial_places(grants) == [23, 46, 61] and trial_lengths(grants) == [100ms, 100ms, 100ms]
 }
 
 test "short calls count toward trials, but never save up a second one" {
@@ -95,23 +58,24 @@ test "short calls count toward trials, but never save up a second one" {
   var timeouts = Timeouts.new(policy)
   for _ in 0..count { expect timeouts.grant_within("op", 30ms) == ordinary(30ms) }
 
-  expect trials_in(plain_grants(edit timeouts, 50)) == places.map(place => (place, 100ms))
+  later = grants_of(edit timeouts, 50)
+  expect trial_places(later) == places and trial_lengths(later) == List.filled(places.size, 100ms)
 }
 
 test "trials climb as far as the time left allows, and go on from there when there's more" {
   var timeouts = Timeouts.new(policy)
-  grants = outage(edit timeouts)
-  expect trials_in(grants).map(((_, length)) => length)
+  grants = calls(edit timeouts, 2000, hang, time_left: 1s)
+  expect trial_lengths(grants)
     == List.filled(4, 100ms) + [200ms, 400ms, 800ms] + List.filled(92, 1s)
-  expect grants.all(grant => grant.is_trial or grant.timeout == 50ms)
-  expect plain_grants(edit timeouts, 40).first_where(grant => grant.is_trial)?.timeout == 2s
+  expect others_get(grants, 50ms)
+  expect next_trial(edit timeouts) == 2s
 }
 
 test "a shortened trial finds a service that has come back" {
   var timeouts = Timeouts.new(policy)
-  _ = outage(edit timeouts)
+  _ = calls(edit timeouts, 2000, hang, time_left: 1s)
   for _ in 0..40 {
-    grant = call(edit timeouts, 700ms)
+    grant = call(edit timeouts, 700ms, time_left: 1s)
     expect grant.timeout == if grant.is_trial { 1s } else { 50ms }
     if grant.is_trial { break }
   }
@@ -155,22 +119,13 @@ test "at max no trial waits, so short calls count as plain ones do" {
 
 test "a plain grant has no limit but max, even if that's beyond `forever`" {
   var timeouts = Timeouts.new(Policy { ..policy, initial: forever * 2, max: forever * 3 })
-  grants = plain_grants(edit timeouts, 65)
+  grants = grants_of(edit timeouts, 65)
   expect grants[0] == ordinary(forever * 2)
-  expect trials_in(grants) == [20, 53, 65].map(place => (place, forever * 3))
+  expect trial_places(grants) == [20, 53, 65]
+  expect trial_lengths(grants) == List.filled(3, forever * 3)
 }
 
 const eager = Policy { ..policy, min_calls: 1 }
-
-// Asks until it gets a trial, and returns its length. Nothing is reported.
-fn next_trial(edit timeouts: Timeouts, time_left: Duration) -> Duration {
-  for _ in 0..40 {
-    grant = timeouts.grant_within("op", time_left)
-    if grant.is_trial { return grant.timeout }
-  }
-
-  panic("no trial came")
-}
 
 test "a shortened trial that's reported late counts only for what it was granted" {
   var timeouts = Timeouts.new(eager)
@@ -199,7 +154,7 @@ test "a trial in flight counts in full, though a shortened one was granted after
 test "after an outage, only a trial that isn't shortened lowers what a late report counts for" {
   (time_left, next) = each((1h, 80.004ms), (40.002ms, 80.004ms), (40.001ms, 2s))
   var timeouts = Timeouts.new(Policy { ..eager, window: 1 })
-  _ = outage(edit timeouts)
+  _ = calls(edit timeouts, 2000, hang, time_left: 1s)
   timeouts.report("op", :finished, 20ms)
   expect next_trial(edit timeouts, time_left) == min(time_left, 40.002ms)
   timeouts.report("op", :timed_out, 5s)

@@ -4,17 +4,19 @@
 import random { Rng }
 import tasks
 import timeouts { Outcome, Policy, Recommendation, Timeouts }
+import ./helpers { ask, call, ending_of, hang }
 
 const policy = Policy { min: 1ms, max: 60s, target: 0.9, window: 200, min_calls: 20 }
 
-data Ending { at: Duration, outcome: Outcome, elapsed: Duration }
+// A report that will be made at this time.
+data Report { at: Duration, outcome: Outcome, elapsed: Duration }
 
 // Starts a call every `gap`, and reports each one when it ends.
 type Traffic {
   timeouts: Timeouts,
   gap: Duration,
   now: Duration = 0s,
-  in_flight: List<Ending> = [],  // The next to end is last.
+  in_flight: List<Report> = [],  // The next to end is last.
 
   grants: Int = 0,
   trials: Int = 0,
@@ -24,8 +26,8 @@ type Traffic {
 
 fn Traffic.wait(edit self, time: Duration) {
   @now += time
-  while @in_flight.last() is some(ending) and ending.at <= @now {
-    @timeouts.report("op", ending.outcome, ending.elapsed)
+  while @in_flight.last() is some(report) and report.at <= @now {
+    @timeouts.report("op", report.outcome, report.elapsed)
     _ = @in_flight.pop()
   }
 }
@@ -38,31 +40,19 @@ fn Traffic.call(
   patience: Duration = forever,
   time_left: Duration? = none,
 ) {
-  timeout = match time_left {
-    some(left) => @timeouts.grant_within("op", left).timeout
-    none => @timeouts.grant("op").timeout
-  }
-
+  timeout = ask(edit @timeouts, time_left).timeout
   @grants += 1
   if timeout > @recommended().timeout { @trials += 1 }
-  expect @timeouts.policy.min <= timeout <= @timeouts.policy.max
   expect @trials * 1_000_000 <= @grants * @timeouts.policy.trial_share.units
 
-  ran = min(needed, min(timeout, patience))
-  outcome: Outcome = if ran == timeout {
-    :timed_out
-  } else if ran == needed {
-    :finished
-  } else {
-    :canceled
-  }
+  ending = ending_of(needed, timeout, patience)
+  if ending.outcome is :finished { @finished += 1 }
 
-  if outcome is :finished { @finished += 1 }
-
-  ending = Ending { at: @now + ran + late, outcome, elapsed: ran + late }
-  place = @in_flight.partition_point(other => other.at > ending.at)
+  elapsed = ending.elapsed + late
+  report = Report { at: @now + elapsed, outcome: ending.outcome, elapsed }
+  place = @in_flight.partition_point(other => other.at > report.at)
   if place > 0 { @overtakes += 1 }
-  @in_flight.insert(place, ending)
+  @in_flight.insert(place, report)
   @wait(@gap)
 }
 
@@ -119,7 +109,7 @@ test "it follows a service that slows down tenfold and then recovers" {
 test "calls that hung, and are reported after the service recovers, only delay the recovery" {
   initial = each(50ms, policy.max)
   var traffic = Traffic { timeouts: Timeouts.new(Policy { ..policy, initial }), gap: 500ms }
-  for _ in 0..1000 { traffic.call(24h, 1ms) }
+  for _ in 0..1000 { traffic.call(hang, 1ms) }
   expect traffic.recommended() == Recommendation { timeout: initial, status: :not_reached }
 
   // Hung calls that got max keep being reported for a minute, which is 120 calls.
@@ -137,7 +127,7 @@ test "without trials, calls that are reported late don't raise the timeout" {
   untried = Policy { ..policy, initial: 50ms, trial_share: 0, min_calls: 1 }
   var traffic = Traffic { timeouts: Timeouts.new(untried), gap: 2h }
   for _ in 0..500 {
-    traffic.call(24h, late)
+    traffic.call(hang, late)
     expect traffic.recommended() == Recommendation { timeout: 50ms, status: :not_reached }
   }
 }
@@ -145,7 +135,7 @@ test "without trials, calls that are reported late don't raise the timeout" {
 test "late reports don't raise a timeout that meets the target" {
   var traffic = Traffic { timeouts: Timeouts.new(policy), gap: 5ms }
   for turn in 1..=3000 {
-    traffic.call(if turn % 25 == 0 { 24h } else { 30ms }, 1ms)
+    traffic.call(if turn % 25 == 0 { hang } else { 30ms }, 1ms)
     if turn >= 50 {
       expect traffic.recommended() == Recommendation { timeout: 31.001ms, status: :on_target }
     }
@@ -186,7 +176,7 @@ test "tasks that time their own calls never have a cutoff counted as a finish" {
         grant = Learned.grant("op")
         start = Clock.monotonic()
         ended = tasks.within(grant.timeout, () => {
-          _ = tasks.sleep(if turn % 4 == 0 { 24h } else { 3ms })
+          _ = tasks.sleep(if turn % 4 == 0 { hang } else { 3ms })
         })
 
         outcome: Outcome = if ended is :whole(_) { :finished } else { :timed_out }
@@ -243,16 +233,12 @@ test "no trial is wasted when half of the calls have less time left than the tim
   var rng = random.new(each(1..=2)), trials = 0
   for _ in 0..5000 {
     time_left = if rng.chance(0.5) { 100ms } else { 1s }
-    grant = timeouts.grant_within("op", time_left)
+    grant = call(edit timeouts, up_to(edit rng, 200ms), time_left)
     expect grant.timeout <= time_left
     if grant.is_trial {
       expect time_left == 1s
       trials += 1
     }
-
-    needed = up_to(edit rng, 200ms)
-    outcome: Outcome = if needed < grant.timeout { :finished } else { :timed_out }
-    timeouts.report("op", outcome, min(needed, grant.timeout))
   }
 
   // The short calls earn their share too, and few trials wait long enough to lose any of it.
