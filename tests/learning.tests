@@ -1,45 +1,32 @@
 // The package as its users see it, with each call cut off at the timeout that it was granted.
 
-import random { Rng }
+import random
 import tasks
 import timeouts { Policy, Recommendation, Timeouts }
 import ./helpers { call, calls, hang }
+import ./traffic_helpers { Traffic }
 
 const policy = Policy { min: 1ms, max: 60s, target: 0.9, window: 200, min_calls: 20 }
 
-fn up_to(edit rng: Rng, longest: Duration) -> Duration { rng.below(longest.micros()) * 1us }
-
-// Returns the mean timeout over calls that need anything up to `longest`, all equally likely.
-fn mean_timeout(
-  edit timeouts: Timeouts,
-  edit rng: Rng,
-  longest: Duration,
-  cancels: F64 = 0.0,
-) -> Duration {
-  var total = 0s
-  for _ in 0..1000 {
-    patience = if rng.chance(cancels) { up_to(edit rng, longest) } else { forever }
-    _ = call(edit timeouts, up_to(edit rng, longest), patience: patience)
-    total += timeouts.recommend("op").timeout
-  }
-
-  total / 1000
+// Each call ends before the next starts, and is reported with its exact time.
+fn one_at_a_time() -> Traffic {
+  Traffic { timeouts: Timeouts.new(policy), gap: policy.max, lateness: 0s }
 }
 
 test "it settles near the true quantile and stays there, even if many calls are canceled" {
   cancels = each(0.0, 0.4)
-  var timeouts = Timeouts.new(policy), rng = random.new(each(1..=3))
-  _ = mean_timeout(edit timeouts, edit rng, 100ms, cancels)
+  var traffic = one_at_a_time(), rng = random.new(each(1..=3))
+  _ = traffic.mean_timeout(edit rng, 1000, 100ms, cancels)
   for _ in 0..4 {
-    expect 85ms <= mean_timeout(edit timeouts, edit rng, 100ms, cancels) <= 100ms
+    expect 85ms <= traffic.mean_timeout(edit rng, 1000, 100ms, cancels) <= 100ms
   }
 }
 
 test "it follows a service that slows down tenfold and then recovers" {
-  var timeouts = Timeouts.new(policy), rng = random.new(each(1..=3))
+  var traffic = one_at_a_time(), rng = random.new(each(1..=3))
   for longest in [100ms, 1s, 100ms] {
-    _ = mean_timeout(edit timeouts, edit rng, longest)
-    expect longest * 85 / 100 <= mean_timeout(edit timeouts, edit rng, longest) <= longest
+    _ = traffic.mean_timeout(edit rng, 1000, longest)
+    expect longest * 85 / 100 <= traffic.mean_timeout(edit rng, 1000, longest) <= longest
   }
 }
 

@@ -1,84 +1,13 @@
 // The package under traffic as real callers make it. Calls overlap, so a slow one is reported after
 // faster ones that began later, and each reported time is a little over the true one.
 
-import random { Rng }
+import random
 import tasks
 import timeouts { Outcome, Policy, Recommendation, Timeouts }
-import ./helpers { ask, call, ending_of, hang }
+import ./helpers { call, hang }
+import ./traffic_helpers { Traffic, up_to }
 
 const policy = Policy { min: 1ms, max: 60s, target: 0.9, window: 200, min_calls: 20 }
-
-// A report that will be made at this time.
-data Report { at: Duration, outcome: Outcome, elapsed: Duration }
-
-// Starts a call every `gap`, and reports each one when it ends.
-type Traffic {
-  timeouts: Timeouts,
-  gap: Duration,
-  now: Duration = 0s,
-  in_flight: List<Report> = [],  // The next to end is last.
-
-  grants: Int = 0,
-  trials: Int = 0,
-  finished: Int = 0,
-  overtakes: Int = 0,  // Calls that end before one that began earlier.
-}
-
-fn Traffic.wait(edit self, time: Duration) {
-  @now += time
-  while @in_flight.last() is some(report) and report.at <= @now {
-    @timeouts.report("op", report.outcome, report.elapsed)
-    _ = @in_flight.pop()
-  }
-}
-
-// Makes a call that needs this long. Its caller gives up at `patience`, and notices its end `late`.
-fn Traffic.call(
-  edit self,
-  needed: Duration,
-  late: Duration,
-  patience: Duration = forever,
-  time_left: Duration? = none,
-) {
-  timeout = ask(edit @timeouts, time_left).timeout
-  @grants += 1
-  if timeout > @recommended().timeout { @trials += 1 }
-  expect @trials * 1_000_000 <= @grants * @timeouts.policy.trial_share.units
-
-  ending = ending_of(needed, timeout, patience)
-  if ending.outcome is :finished { @finished += 1 }
-
-  elapsed = ending.elapsed + late
-  report = Report { at: @now + elapsed, outcome: ending.outcome, elapsed }
-  place = @in_flight.partition_point(other => other.at > report.at)
-  if place > 0 { @overtakes += 1 }
-  @in_flight.insert(place, report)
-  @wait(@gap)
-}
-
-fn Traffic.recommended(self) -> Recommendation { @timeouts.recommend("op") }
-
-fn up_to(edit rng: Rng, longest: Duration) -> Duration { rng.below(longest.micros()) * 1us }
-
-// Returns the mean timeout over calls that need anything up to `longest`, all equally likely.
-fn Traffic.mean_timeout(
-  edit self,
-  edit rng: Rng,
-  count: Size,
-  longest: Duration,
-  cancels: F64 = 0.0,
-) -> Duration {
-  require count > 0
-
-  var total = 0s
-  for _ in 0..count {
-    patience = if rng.chance(cancels) { up_to(edit rng, longest) } else { forever }
-    @call(up_to(edit rng, longest), up_to(edit rng, 2ms), patience)
-    total += @recommended().timeout
-  }
-
-  total / count
-}
 
 test "it settles near the true quantile, even with more calls in flight than the window holds" {
   cancels = each(0.0, 0.4)
