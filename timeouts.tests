@@ -1,6 +1,5 @@
 import random { Rng }
-import ./model { Millis, Percent, rate_of }
-import ./trials { TrialBudget }
+import ./model { Millis, Percent, Plain, plain_answer, rate_of }
 
 const eager = Policy { min: 10ms, max: 1s, target: 0.9, trial_share: 0.5, min_calls: 1 }
 
@@ -71,107 +70,6 @@ type Step =
 // Picks the policy that a deploy restores under.
 type Seed = Int
 
-// All that has happened to one kind.
-data Plain {
-  answer: Recommendation,
-  is_held: Bool = false,
-  calls: List<Call> = [],
-
-  // These count from when the trial share was last changed.
-  grants: Int = 0,
-  trials: Int = 0,
-  schedule: TrialBudget = TrialBudget.new(),  // It's the package's own, but is never saved.
-
-  // The lengths of its trials, from the latest one that wasn't shortened.
-  lengths: List<Duration> = [],
-
-  // What each wait counted for, of those that were cut off since the kind was last on target.
-  cutoffs: List<Duration> = [],
-}
-
-fn Plain.new(policy: Policy) -> Plain {
-  Plain {
-    answer: Recommendation { timeout: policy.initial else policy.max, status: :too_few_calls },
-  }
-}
-
-fn plain_answer(calls: [Call], policy: Policy, previous: Duration) -> Recommendation {
-  latest = calls.last_items(policy.window)
-  if latest.size - latest.count(call => call.outcome is :canceled) < policy.min_calls {
-    return Recommendation { timeout: previous, status: :too_few_calls }
-  }
-
-  match model.quantile(latest, policy.target) {
-    some(time) if time >= policy.max => Recommendation {
-      timeout: policy.max,
-      status: :above_max(time),
-    }
-    some(time) => Recommendation { timeout: max(time + 1us, policy.min), status: :on_target }
-    none => {
-      var timeout = previous
-      for call in latest {
-        if call.outcome is :finished { timeout = max(timeout, min(call.elapsed + 1us, policy.max)) }
-      }
-
-      Recommendation { timeout, status: :not_reached }
-    }
-  }
-}
-
-fn Plain.trial(self, policy: Policy) -> Duration {
-  var longest = @answer.timeout
-  if @answer.status is :not_reached {
-    for wait in @cutoffs { longest = max(longest, wait) }
-  }
-
-  min(longest * policy.trial_factor, policy.max)
-}
-
-fn Plain.grant(edit self, policy: Policy) -> Grant {
-  @is_held = true
-  @grants += 1
-  is_trial = @schedule.next_is_trial(policy.trial_share) and @answer.timeout < policy.max
-  timeout = if is_trial { @trial(policy) } else { @answer.timeout }
-  if is_trial {
-    @trials += 1
-    @lengths = [timeout]
-  }
-
-  expect @trials * 1_000_000 <= @grants * policy.trial_share.units
-  Grant { timeout, is_trial, status: @answer.status }
-}
-
-// Makes a plain grant, and takes it back if it's a trial that the call can't use.
-fn Plain.grant_within(edit self, policy: Policy, time_left: Duration) -> Grant {
-  before = copy self
-  var grant = @grant(policy)
-  is_shortened = time_left < grant.timeout
-  grant.timeout = min(grant.timeout, time_left)
-  if grant.is_trial and time_left <= @answer.timeout {
-    self = before
-    @schedule.keep_waiting(policy.trial_share)
-    @grants += 1
-    grant.is_trial = false
-  }
-
-  @is_held = true
-  if grant.is_trial and is_shortened { @lengths = before.lengths + [grant.timeout] }
-  grant
-}
-
-fn Plain.change_policy(edit self, before: Policy, after: Policy) {
-  @calls = copy @calls.last_items(min(before.window, after.window))
-  var previous = min(max(@answer.timeout, after.min), after.max)
-  if @answer.timeout == (before.initial else before.max) { previous = after.initial else after.max }
-  @answer = plain_answer(@calls, after, previous)
-  if @answer.status is :on_target { @cutoffs.clear() }
-  if after.trial_share != before.trial_share {
-    @grants = 0
-    @trials = 0
-    @schedule = TrialBudget.new()
-  }
-}
-
 // Takes the steps in both the package and the model, and compares them.
 fn compare(first_policy: Policy, steps: [Step]) {
   var policy = first_policy
@@ -189,16 +87,8 @@ fn compare(first_policy: Policy, steps: [Step]) {
         }
       }
       :tell(kind, outcome, millis) => {
-        edit past = plain[Int(kind)]
         timeouts.report(kind.name, outcome, millis * 1ms)
-        past.is_held = true
-        past.calls.push(Call { outcome, elapsed: millis * 1ms })
-        past.answer = plain_answer(past.calls, policy, past.answer.timeout)
-        if outcome is not :finished {
-          past.cutoffs.push(min(millis * 1ms, past.lengths.max() else 0s))
-        }
-
-        if past.answer.status is :on_target { past.cutoffs.clear() }
+        plain[Int(kind)].report(policy, Call { outcome, elapsed: millis * 1ms })
       }
       :drop(kind) => {
         timeouts.forget(kind.name)
