@@ -2,7 +2,7 @@
 
 import random
 import tasks
-import timeouts { Policy, Recommendation, Timeouts }
+import timeouts { Policy, Recommendation, Status, Timeouts }
 import ./helpers { call, calls, hang }
 import ./traffic_helpers { Traffic }
 
@@ -59,6 +59,14 @@ test "callers who all give up early don't shrink the timeout" {
     _ = call(edit timeouts, 80ms, patience: 5ms)
     expect timeouts.recommend("op").timeout == 80.001ms
   }
+}
+
+test "a target of 1 is met only if every call that was cut off ended before the slowest finish" {
+  (canceled_at, status) = each((19.999ms, Status.on_target), (20ms, Status.not_reached))
+  var timeouts = Timeouts.new(Policy { min: 10ms, max: 60s, initial: 50ms, target: 1 })
+  _ = calls(edit timeouts, 100, 20ms)
+  timeouts.report("op", :canceled, canceled_at)
+  expect timeouts.recommend("op") == Recommendation { timeout: 20.001ms, status }
 }
 
 shared port Learned = Timeouts { grant, report, curve }

@@ -3,7 +3,7 @@
 
 import codec
 import timeouts { Policy, Recommendation, Timeouts }
-import ./helpers { calls, hang, trial_lengths, trial_places }
+import ./helpers { calls, grants_of, hang, trial_lengths, trial_places }
 
 const policy = Policy {
   min: 10ms,
@@ -76,4 +76,36 @@ test "plain grants go on as they did from a save in which a trial was waiting" {
   grants = calls(edit restored, 30, hang)
   expect trial_places(grants) == [1, 3, 10, 12, 15, 21, 24, 30]
   expect trial_lengths(grants) == [160ms, 320ms, 640ms, 1.28s, 2.56s, 5.12s, 10.24s, 20.48s]
+}
+
+const defaults = Policy { min: 10ms, max: 60s, initial: 50ms }
+
+// Its one kind had 40 grants with 30ms left, so a trial has waited and the later ones are drawn.
+const with_seed = """
+  74696d656f75747320310a320000000000000082bf34ddfb82f611f69e1950c31950c362426f70857e143d151a3ce24d
+  66891950c382de3909bf1a7f841e1a40420f600000df4ed861
+  """
+
+test "once a trial has had to wait, a save has the same bytes as it always had" {
+  var timeouts = Timeouts.new(defaults)
+  _ = grants_of(edit timeouts, 40, time_left: 30ms)
+  expect timeouts.save() == save_of(with_seed)
+}
+
+test "trials are drawn as they were from a save's seed" {
+  var restored = Timeouts.restore(defaults, save_of(with_seed))
+  expect trial_places(grants_of(edit restored, 200))
+    == [1, 6, 21, 42, 62, 99, 106, 139, 158, 179, 198]
+}
+
+test "a save's seed is dropped under another trial share" {
+  eager = Policy { ..defaults, trial_share: 0.1 }
+  var timeouts = each(Timeouts.restore(eager, save_of(with_seed)), Timeouts.new(eager))
+  expect trial_places(grants_of(edit timeouts, 50)) == [10, 27, 33, 49]
+}
+
+test "a save's seed is dropped when its kind is forgotten" {
+  var restored = Timeouts.restore(defaults, save_of(with_seed))
+  restored.forget("op")
+  expect trial_places(grants_of(edit restored, 70)) == [20, 53, 65]
 }

@@ -98,6 +98,14 @@ test "trials climb even if each has left the window before the next" {
   expect_trials(grants, [100ms] + climb)
 }
 
+test "trials climb by the policy's factor" {
+  var timeouts = Timeouts.new(Policy { ..policy, trial_factor: 3, min_calls: 1 })
+  grants = calls(edit timeouts, 200, hang)
+  expect others_get(grants, 50ms)
+  expect trial_lengths(grants).first_items(8)
+    == [150ms, 450ms, 1.35s, 4.05s, 12.15s, 36.45s, 60s, 60s]
+}
+
 test "a kind that starts at max, and hangs too often from its first call, stays there" {
   var timeouts = Timeouts.new(Policy { ..policy, initial: none })
   for turn in 0..2000 {

@@ -82,6 +82,26 @@ test "a kind that has only had grants starts at the new first timeout" {
     == Recommendation { timeout, status: :too_few_calls }
 }
 
+test "a timeout that equals the old first one becomes the new one, even if it was learned" {
+  (needed, learned, timeout) = each((5ms, 10ms, 1s), (20ms, 20.001ms, 20.001ms))
+  var original = Timeouts.new(Policy { ..policy, initial: 10ms })
+  report_many(edit original, "op", 100, :finished, needed)
+  expect original.recommend("op") == Recommendation { timeout: learned, status: :on_target }
+
+  restored = Timeouts.restore(Policy { ..policy, initial: 1s, min_calls: 200 }, original.save())
+  expect restored.recommend("op") == Recommendation { timeout, status: :too_few_calls }
+}
+
+test "calls that a smaller window dropped don't come back under a larger one" {
+  var original = Timeouts.new(policy)
+  for millis in 1..=1000 { original.report("op", :finished, millis * 1ms) }
+
+  narrowed = Timeouts.restore(Policy { ..policy, window: 200 }, original.save())
+  widened = Timeouts.restore(policy, narrowed.save())
+  expect widened.curve("op").map(point => point.time) == List.filled_by(200, i => (801 + i) * 1ms)
+  expect widened.recommend("op") == Recommendation { timeout: 998.001ms, status: :on_target }
+}
+
 // A kind that was healthy, and whose trials have since climbed to max in an outage.
 fn restored_in_outage(changed: Policy) -> Timeouts {
   var original = Timeouts.new(policy)

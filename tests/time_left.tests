@@ -117,6 +117,17 @@ test "at max no trial waits, so short calls count as plain ones do" {
   }
 }
 
+test "if min and max are equal, every call gets that timeout or is refused" {
+  var timeouts = Timeouts.new(Policy { min: 50ms, max: 50ms, initial: 50ms, trial_share: 1 })
+  for _ in 0..100 { timeouts.report("op", :finished, 50ms) }
+  expect timeouts.recommend("op") == Recommendation { timeout: 50ms, status: :above_max(50ms) }
+
+  only = Grant { timeout: 50ms, is_trial: false, status: :above_max(50ms) }
+  expect grants_of(edit timeouts, 100) == List.filled(100, only)
+  expect timeouts.grant_within("op", 1s) == only
+  expect timeouts.grant_within("op", 49.999ms) fails TooLittleTime { .. }
+}
+
 test "a plain grant has no limit but max, even if that's beyond `forever`" {
   var timeouts = Timeouts.new(Policy { ..policy, initial: forever * 2, max: forever * 3 })
   grants = grants_of(edit timeouts, 65)

@@ -52,3 +52,20 @@ test "it's on once most of the window hung, and off once most finished, whatever
     expect is_in_trouble(timeouts, "op") == is_down
   }
 }
+
+test "it's quiet at exactly half, and one more call that's cut off sets it off" {
+  var timeouts = Timeouts.new(policy)
+  for (count, outcome) in [(500, Outcome.finished), (250, :timed_out), (250, :canceled)] {
+    for _ in 0..count { timeouts.report("op", outcome, 20ms) }
+  }
+
+  expect not is_in_trouble(timeouts, "op")
+  timeouts.report("op", :canceled, 20ms)
+  expect is_in_trouble(timeouts, "op")
+}
+
+test "a new kind's first call sets it off if it times out" {
+  var timeouts = Timeouts.new(policy)
+  timeouts.report("op", :timed_out, 20ms)
+  expect is_in_trouble(timeouts, "op")
+}
