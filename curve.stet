@@ -10,12 +10,7 @@ part proofs/curve, proofs/points
 
 import big { Integer }
 import ./calls { Call, is_in_order }
-
-// A share of calls, from 0 to 1. It's exact, so that 99 calls in 100 meet a target of 0.99.
-pub type Rate = Decimal(6) where 0 <= it <= 1
-
-// The number of a Rate's units that make 1.
-pub const million = 1_000_000
+import ./rate { Rate, million }
 
 // The scale of the running estimate in `time_to_reach`.
 const trillion = million * million

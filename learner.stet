@@ -1,8 +1,9 @@
 // Learns the timeout for one kind of operation.
 
 import ./calls { Call, is_in_order }
-import ./curve { is_first_to_reach, million, time_to_reach }
+import ./curve { is_first_to_reach, time_to_reach }
 import ./policy { Policy }
+import ./rate { million }
 import ./snapshot { SavedKind, SavedPolicy }
 import ./trials { TrialBudget }
 import ./window { Window }

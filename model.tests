@@ -4,7 +4,8 @@
 
 import big { Integer }
 import ./calls { Call, Outcome }
-import ./curve { Point, Rate }
+import ./curve { Point }
+import ./rate { Rate }
 import ./timeouts { Grant, Policy, Recommendation }
 import ./trials { TrialBudget }
 

@@ -1,6 +1,6 @@
 // The user's settings.
 
-import ./curve { Rate }
+import ./rate { Rate }
 
 pub data Policy {
   // Every timeout is within these bounds, even a trial's.

@@ -3,8 +3,8 @@
 
 import bytes { Bytes }
 import ./calls { Call }
-import ./curve { Rate }
 import ./envelope { SaveError }
+import ./rate { Rate }
 import ./trials { TrialBudget }
 
 pub data Snapshot is Bytes { policy: SavedPolicy, kinds: Map<Text, SavedKind> }

@@ -6,7 +6,8 @@
 part proofs/textbook
 
 import ./calls { Call, is_in_order }
-import ./curve { Rate, at_risk, finished_at, is_first_to_reach, reaches_at, survived, waiting_at }
+import ./curve { at_risk, finished_at, is_first_to_reach, reaches_at, survived, waiting_at }
+import ./rate { Rate }
 
 // The share of calls that take longer than `time` is `numerator / denominator`. Each time at which
 // d calls finished, of n that were waiting, multiplies it by (n - d) / n.

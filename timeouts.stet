@@ -22,6 +22,7 @@ import ./curve
 import ./envelope
 import ./learner { Learner, first_recommendation }
 import ./policy as settings
+import ./rate
 import ./snapshot { SavedKind, SavedPolicy, Snapshot }
 import ./trials { TrialBudget }
 
@@ -30,7 +31,7 @@ pub type Outcome = calls.Outcome
 pub type Point = curve.Point
 pub type Policy = settings.Policy
 pub type PolicyError = settings.PolicyError
-pub type Rate = curve.Rate
+pub type Rate = rate.Rate
 pub type Recommendation = learner.Recommendation
 pub type SaveError = envelope.SaveError
 pub type Status = learner.Status

@@ -4,7 +4,7 @@
 
 import bytes { Bytes }
 import random
-import ./curve { Rate, million }
+import ./rate { Rate, million }
 
 // Each trial is held back by a different part of the gap between two. If trials came at a fixed
 // interval, a slow call that recurs at a fixed interval might never get one. This is 1 over the
