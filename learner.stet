@@ -82,7 +82,7 @@ pub fn Learner.saved(self) -> SavedKind {
   SavedKind {
     calls: (copy @window.arrivals).into_list(),
     timeout: @recommendation.timeout,
-    trials: @trials,
+    trials: @trials.saved(),
     wait_limit: @wait_limit,
     longest_cutoff: @longest_cutoff,
   }
@@ -104,11 +104,12 @@ pub fn Learner.restore(policy: Policy, saved: SavedKind, before: SavedPolicy) ->
   }
 
   recommendation = recommend(window.sorted, policy, previous)
+  has_same_share = policy.trial_share == before.trial_share
   Learner {
     policy,
     window,
     recommendation,
-    trials: if policy.trial_share == before.trial_share { saved.trials } else { TrialBudget.new() },
+    trials: if has_same_share { TrialBudget.restore(saved.trials) } else { TrialBudget.new() },
     wait_limit: saved.wait_limit,
     longest_cutoff: if recommendation.status is :on_target { 0s } else { saved.longest_cutoff },
   }
@@ -144,7 +145,7 @@ pub fn Learner.grant(edit self, time_left: Duration? = none) -> Grant {
   }
 
   // A trial that falls due at max is dropped. Saving it would bring a burst of trials later.
-  is_trial = @trials.next_is_trial(@policy.trial_share) and timeout < @policy.max
+  is_trial = @trials.spend_if_due(@policy.trial_share) and timeout < @policy.max
   if not is_trial {
     return Grant { timeout: min(timeout, longest), is_trial, status }
   }
@@ -265,7 +266,7 @@ pub spec fn follows(
 pub spec fn is_saved_as(learner: Learner, saved: SavedKind) -> Bool {
   saved.calls == learner.window.arrivals.items()
     and saved.timeout == learner.recommendation.timeout
-    and saved.trials == learner.trials
+    and trials.is_saved_as(learner.trials, saved.trials)
     and saved.wait_limit == learner.wait_limit
     and saved.longest_cutoff == learner.longest_cutoff
 }
@@ -285,8 +286,11 @@ pub spec fn goes_on_from(learner: Learner, saved: SavedKind, before: SavedPolicy
     and learner.wait_limit == saved.wait_limit
     and learner.longest_cutoff
       == (if learner.recommendation.status is :on_target { 0s } else { saved.longest_cutoff })
-    and learner.trials
-      == (if policy.trial_share == before.trial_share { saved.trials } else { TrialBudget.new() })
+    and if policy.trial_share == before.trial_share {
+      trials.is_saved_as(learner.trials, saved.trials)
+    } else {
+      learner.trials == TrialBudget.new()
+    }
 }
 
 // The wait that trials climb from, once a report of this call has left the kind with this status.

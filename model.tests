@@ -117,7 +117,7 @@ fn Plain.trial(self, policy: Policy) -> Duration {
 pub fn Plain.grant(edit self, policy: Policy) -> Grant {
   @is_held = true
   @grants += 1
-  is_trial = @schedule.next_is_trial(policy.trial_share) and @answer.timeout < policy.max
+  is_trial = @schedule.spend_if_due(policy.trial_share) and @answer.timeout < policy.max
   timeout = if is_trial { @trial(policy) } else { @answer.timeout }
   if is_trial {
     @trials += 1

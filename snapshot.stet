@@ -4,8 +4,7 @@
 import bytes { Bytes }
 import ./calls { Call }
 import ./envelope { SaveError }
-import ./rate { Rate }
-import ./trials { TrialBudget }
+import ./rate { Rate, million }
 
 pub data Snapshot is Bytes { policy: SavedPolicy, kinds: Map<Text, SavedKind> }
 
@@ -16,12 +15,18 @@ pub data SavedPolicy { first_timeout: Duration, trial_share: Rate }
 pub data SavedKind {
   calls: List<Call>,  // Oldest first.
   timeout: Duration,
-  trials: TrialBudget,
+  trials: SavedTrials,
   wait_limit: Duration,
   longest_cutoff: Duration,
 }
 
 SavedKind is Bytes { wait_limit as "latest_trial" }
+
+// A field of its own for the seed would make earlier versions refuse every save.
+pub data SavedTrials { credit: Int, seed_or_delay: Int }
+  where 0 <= credit < 2 * million and 0 <= seed_or_delay
+
+SavedTrials is Bytes { seed_or_delay as "delay" }
 
 // Only a call can move a timeout, so a snapshot that says otherwise was never saved.
 pub fn Snapshot.is_possible(self) -> Bool {

@@ -1,6 +1,6 @@
 fn schedule(share: Rate, calls: Size) -> List<Bool> {
   var budget = TrialBudget.new(), is_trial = List<Bool>()
-  for _ in 0..calls { is_trial.push(budget.next_is_trial(share)) }
+  for _ in 0..calls { is_trial.push(budget.spend_if_due(share)) }
   is_trial
 }
 
@@ -26,4 +26,8 @@ test "every place in a repeating cycle of calls gets trials" {
   }
 
   expect places.size == cycle
+}
+
+test "whatever a save says of the trials, it's written back as it was read" (saved: SavedTrials) {
+  expect TrialBudget.restore(saved).saved() == saved
 }
