@@ -1,6 +1,8 @@
 // Learns the timeout for one kind of operation.
 
+import ./answers { Grant, Recommendation }
 import ./calls { Call, is_in_order }
+import ./climb { Climb }
 import ./curve { is_first_to_reach, time_to_reach }
 import ./policy { Policy }
 import ./rate { million }
@@ -12,42 +14,12 @@ import ./window { Window }
 // calls that it should let finish.
 const tick = 1us
 
-// What the curve says about a recommended timeout.
-pub type Status =
-  // It's the shortest timeout within the bounds before which the curve meets the target.
-  | on_target
-
-  // The curve first reaches the target at this time, which is `max` or later, so the timeout is
-  // `max`.
-  | above_max(Duration)
-
-  // The curve never reaches the target, because too many calls were cut off. The timeout is the
-  // previous one, or 1us past the slowest call in the window that finished, whichever is longer, up
-  // to `max`. Trials get longer each time that one times out.
-  | not_reached
-
-  // The window has fewer than `min_calls` that finished or timed out, so the timeout hasn't moved.
-  | too_few_calls
-
-pub data Recommendation { timeout: Duration, status: Status }
-
-// The timeout for one call. A trial's is longer than the recommended one, and any other's equals
-// it, unless the call has less time left. The status is always that of the recommended one.
-pub data Grant { timeout: Duration, is_trial: Bool, status: Status }
-
 pub type Learner {
   pub readonly policy: Policy,
   pub readonly window: Window,
   pub readonly recommendation: Recommendation,
   pub readonly trials: TrialBudget,
-
-  // The most that a reported wait counts for in the climb, or 0s before the first trial. Each trial
-  // sets it to its own length, but one that's shortened never lowers it.
-  pub readonly wait_limit: Duration = 0s,
-
-  // The longest wait that was cut off since the kind was last on target, for trials to climb from.
-  // It's kept apart from the window, which may turn over between one trial and the next.
-  pub readonly longest_cutoff: Duration = 0s,
+  pub readonly climb: Climb,
 }
   claim @policy.problem() is none
   claim @policy.min <= @recommendation.timeout <= @policy.max
@@ -57,16 +29,22 @@ pub type Learner {
   // So a restore under the same policy has nothing to drop, raise or clear.
   claim @window.arrivals.size <= @policy.window
   claim follows(@recommendation, @recommendation.timeout, @window.arrivals.items(), @policy)
-  claim if @recommendation.status is :on_target { @longest_cutoff == 0s }
+  claim if @recommendation.status is :on_target { @climb.longest_cutoff == 0s }
 
 pub fn Learner.new(policy: Policy) -> Learner {
   proved require policy.problem() is none
   claim result.policy == policy and result.window.arrivals.size == 0 and result.trials.credit == 0
-  claim result.recommendation == first_recommendation(policy) and result.wait_limit == 0s
-  claim result.longest_cutoff == 0s
+  claim result.recommendation == first_recommendation(policy)
+  claim result.climb.wait_limit == 0s and result.climb.longest_cutoff == 0s
 
   recommendation = first_recommendation(policy)
-  Learner { policy, window: Window.new(), recommendation, trials: TrialBudget.new() }
+  Learner {
+    policy,
+    window: Window.new(),
+    recommendation,
+    trials: TrialBudget.new(),
+    climb: Climb.new(),
+  }
 }
 
 pub fn first_recommendation(policy: Policy) -> Recommendation {
@@ -83,8 +61,8 @@ pub fn Learner.saved(self) -> SavedKind {
     calls: (copy @window.arrivals).into_list(),
     timeout: @recommendation.timeout,
     trials: @trials.saved(),
-    wait_limit: @wait_limit,
-    longest_cutoff: @longest_cutoff,
+    wait_limit: @climb.wait_limit,
+    longest_cutoff: @climb.longest_cutoff,
   }
 }
 
@@ -110,21 +88,19 @@ pub fn Learner.restore(policy: Policy, saved: SavedKind, before: SavedPolicy) ->
     window,
     recommendation,
     trials: if has_same_share { TrialBudget.restore(saved.trials) } else { TrialBudget.new() },
-    wait_limit: saved.wait_limit,
-    longest_cutoff: if recommendation.status is :on_target { 0s } else { saved.longest_cutoff },
+    climb: Climb.restore(saved, recommendation.status),
   }
 }
 
 pub fn Learner.grant(edit self, time_left: Duration? = none) -> Grant {
   spec limit = min(time_left else (old @policy.max), old @policy.max)
-  claim identical(self, Learner { ..old self, trials: @trials, wait_limit: @wait_limit })
-  claim @wait_limit
-    == limit_after(result, @recommendation, @longest_cutoff, @policy, old @wait_limit)
+  claim identical(self, Learner { ..old self, trials: @trials, climb: @climb })
+  claim @climb == climb.after_grant(old @climb, result, @recommendation, @policy)
   claim min(@recommendation.timeout, limit) <= result.timeout <= limit
   claim result.is_trial == (result.timeout > @recommendation.timeout)
   claim result.status == @recommendation.status
   claim if result.is_trial {
-    is_trial_length(result.timeout, @recommendation, @longest_cutoff, @policy, time_left)
+    climb.is_trial_length(result.timeout, old @climb, @recommendation, @policy, time_left)
   }
 
   // A trial is paid for out of the share, and the share is only left unused if there's no room for
@@ -135,50 +111,56 @@ pub fn Learner.grant(edit self, time_left: Duration? = none) -> Grant {
     @trials.credit + (if result.is_trial { million } else { 0 }) == earned
   }
 
-  Recommendation { timeout, status } = @recommendation
-  longest = min(time_left else @policy.max, @policy.max)
-
-  // A trial that this call has no time for waits for the next.
-  if longest <= timeout < @policy.max and @trials.is_due(@policy.trial_share) {
-    @trials.keep_waiting(@policy.trial_share)
-    return Grant { timeout: longest, is_trial: false, status }
+  status = @recommendation.status
+  if not @count_toward_trial(time_left) {
+    return Grant { timeout: fit(@recommendation.timeout, time_left), is_trial: false, status }
   }
+
+  full_length = @climb.trial_length(@recommendation, @policy)
+  timeout = fit(full_length, time_left)
+  @climb.count_trial(timeout, is_shortened: timeout < full_length)
+  Grant { timeout, is_trial: true, status }
+}
+
+// Shortens a timeout to its call's time left, if there is one.
+fn fit(timeout: Duration, time_left: Duration?) -> Duration {
+  if time_left is some(left) { min(timeout, left) } else { timeout }
+}
+
+// Counts a call toward the trials' share, and returns whether it gets a trial.
+fn Learner.count_toward_trial(edit self, time_left: Duration?) -> Bool {
+  share = @policy.trial_share
+  recommended = @recommendation.timeout
 
   // A trial that falls due at max is dropped. Saving it would bring a burst of trials later.
-  is_trial = @trials.spend_if_due(@policy.trial_share) and timeout < @policy.max
-  if not is_trial {
-    return Grant { timeout: min(timeout, longest), is_trial, status }
+  if recommended == @policy.max {
+    _ = @trials.spend_if_due(share)
+    return false
   }
 
-  base = if status is :not_reached { max(timeout, @longest_cutoff) } else { timeout }
-  whole = min(base * @policy.trial_factor, @policy.max)
-  length = min(whole, longest)
+  // A trial that this call has no time for waits for the next call that has.
+  if time_left is some(left) and left <= recommended and @trials.is_due(share) {
+    @trials.keep_waiting(share)
+    return false
+  }
 
-  // A longer trial may still be running, and a short deadline is no reason to count it for less.
-  @wait_limit = if length < whole { max(@wait_limit, length) } else { length }
-  Grant { timeout: length, is_trial, status }
+  @trials.spend_if_due(share)
 }
 
 pub fn Learner.report(edit self, call: Call) {
   spec all = old @window.arrivals.items() + [call]
   claim @window.arrivals.items() == if all.size > @policy.window { all[1..] } else { all }
-  claim @policy == old @policy and @trials == old @trials and @wait_limit == old @wait_limit
+  claim @policy == old @policy and @trials == old @trials
   spec previous = old @recommendation.timeout
   claim follows(@recommendation, previous, @window.arrivals.items(), @policy)
-  claim @longest_cutoff
-    == cutoff_after(call, @recommendation.status, old @longest_cutoff, @wait_limit)
+  claim @climb == climb.after_report(old @climb, call, @recommendation.status)
 
   // The timeout only shrinks to one that meets the target.
   claim @recommendation.timeout >= previous or @recommendation.status is :on_target
 
   @window.add(call, @policy.window)
   @recommendation = recommend(@window.sorted, @policy, @recommendation.timeout)
-  if @recommendation.status is :on_target {
-    @longest_cutoff = 0s
-  } else if call.outcome is not :finished {
-    // A call that's reported late mustn't make the next trial skip ahead.
-    @longest_cutoff = max(@longest_cutoff, min(call.elapsed, @wait_limit))
-  }
+  @climb.count_report(call, @recommendation.status)
 }
 
 fn recommend(calls: [Call], policy: Policy, previous: Duration) -> Recommendation {
@@ -267,8 +249,8 @@ pub spec fn is_saved_as(learner: Learner, saved: SavedKind) -> Bool {
   saved.calls == learner.window.arrivals.items()
     and saved.timeout == learner.recommendation.timeout
     and trials.is_saved_as(learner.trials, saved.trials)
-    and saved.wait_limit == learner.wait_limit
-    and saved.longest_cutoff == learner.longest_cutoff
+    and saved.wait_limit == learner.climb.wait_limit
+    and saved.longest_cutoff == learner.climb.longest_cutoff
 }
 
 // Whether a learner has just what its own policy keeps of a kind that was saved under `before`.
@@ -283,54 +265,10 @@ pub spec fn goes_on_from(learner: Learner, saved: SavedKind, before: SavedPolicy
 
   calls == saved.calls[max(saved.calls.size - max(policy.window, 0), 0)..]
     and follows(learner.recommendation, previous, calls, policy)
-    and learner.wait_limit == saved.wait_limit
-    and learner.longest_cutoff
-      == (if learner.recommendation.status is :on_target { 0s } else { saved.longest_cutoff })
+    and learner.climb == climb.after_restore(saved, learner.recommendation.status)
     and if policy.trial_share == before.trial_share {
       trials.is_saved_as(learner.trials, saved.trials)
     } else {
       learner.trials == TrialBudget.new()
     }
-}
-
-// The wait that trials climb from, once a report of this call has left the kind with this status.
-pub spec fn cutoff_after(
-  call: Call,
-  status: Status,
-  before: Duration,
-  wait_limit: Duration,
-) -> Duration {
-  if status is :on_target { return 0s }
-  match call.outcome {
-    :finished => before
-    :timed_out | :canceled => max(before, min(call.elapsed, wait_limit))
-  }
-}
-
-// The most that a wait counts for, once this has been granted.
-pub spec fn limit_after(
-  grant: Grant,
-  recommended: Recommendation,
-  longest_cutoff: Duration,
-  policy: Policy,
-  before: Duration,
-) -> Duration {
-  if not grant.is_trial { return before }
-  is_whole = is_trial_length(grant.timeout, recommended, longest_cutoff, policy, none)
-  if is_whole or grant.timeout > before { grant.timeout } else { before }
-}
-
-// Whether a trial is `trial_factor` times the recommended timeout, up to `max` and the time left.
-// While the curve doesn't reach the target, a longer cutoff takes the recommended timeout's place.
-pub spec fn is_trial_length(
-  trial: Duration,
-  recommended: Recommendation,
-  longest_cutoff: Duration,
-  policy: Policy,
-  time_left: Duration?,
-) -> Bool {
-  climbs = recommended.status is :not_reached and longest_cutoff > recommended.timeout
-  base = if climbs { longest_cutoff } else { recommended.timeout }
-  whole = min(base.micros() * policy.trial_factor, policy.max.micros())
-  trial.micros() == if time_left is some(left) { min(whole, left.micros()) } else { whole }
 }

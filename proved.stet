@@ -108,7 +108,7 @@ pub type Step = grant(Text, Duration?) | report(Text, Outcome, Duration) | forge
 fn ask(edit timeouts: Timeouts, kind: Str, time_left: Duration?) -> Grant {
   claim fails == is_refused(time_left, old timeouts.policy)
   claim if succeeds and result.is_trial and result.status is :not_reached {
-    result.timeout > timeouts.longest_cutoff(kind)
+    result.timeout > timeouts.climb(kind).longest_cutoff
       or result.timeout == timeouts.policy.max
       or time_left == result.timeout
   }
@@ -257,7 +257,7 @@ pub fn trial_after_timeout(
   steps: [Step],
   kind: Str,
 ) -> Trial? {
-  spec counted = min(elapsed, (old timeouts).wait_limit(kind))
+  spec counted = min(elapsed, (old timeouts).climb(kind).wait_limit)
   claim fails == (elapsed < 0s)
   claim if succeeds and result is some(next) {
     next.length > counted or next.length == timeouts.policy.max or next.time_left == next.length
@@ -266,7 +266,7 @@ pub fn trial_after_timeout(
   timeouts.report(kind, :timed_out, elapsed)
   for step in steps {
     invariant if timeouts.recommend(kind).status is :not_reached {
-      timeouts.longest_cutoff(kind) >= counted
+      timeouts.climb(kind).longest_cutoff >= counted
     }
 
     if timeouts.recommend(kind).status is not :not_reached { return none }
@@ -303,7 +303,7 @@ pub fn trial_after_overlap(
   first = ask(edit timeouts, kind, first_time_left)
   if not first.is_trial { return none }
   for step in during {
-    invariant timeouts.wait_limit(kind) >= first.timeout
+    invariant timeouts.climb(kind).wait_limit >= first.timeout
 
     match step {
       :grant(name, time_left) => {

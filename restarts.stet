@@ -27,9 +27,9 @@ spec fn is_kept(before: Timeouts, after: Timeouts, kind: Str) -> Bool {
   after.holds(kind) == before.holds(kind)
     and after.history(kind) == calls[max(calls.size - policy.window, 0)..]
     and learner.follows(answer, previous, after.history(kind), policy)
-    and after.wait_limit(kind) == before.wait_limit(kind)
-    and after.longest_cutoff(kind)
-      == (if answer.status is :on_target { 0s } else { before.longest_cutoff(kind) })
+    and after.climb(kind).wait_limit == before.climb(kind).wait_limit
+    and after.climb(kind).longest_cutoff
+      == (if answer.status is :on_target { 0s } else { before.climb(kind).longest_cutoff })
     and after.trials(kind) == (if has_same_share { before.trials(kind) } else { TrialBudget.new() })
 }
 
@@ -104,8 +104,7 @@ spec fn is_alike(a: Timeouts, b: Timeouts, kind: Str) -> Bool {
     and a.history(kind) == b.history(kind)
     and a.recommend(kind) == b.recommend(kind)
     and a.trials(kind) == b.trials(kind)
-    and a.wait_limit(kind) == b.wait_limit(kind)
-    and a.longest_cutoff(kind) == b.longest_cutoff(kind)
+    and a.climb(kind) == b.climb(kind)
 }
 
 pub type Damage = cut_to(Size) | added(List<u8>) | changed(Size, u8)

@@ -17,7 +17,9 @@ pub module
 
 must only panic explicitly
 
+import ./answers
 import ./calls { Call }
+import ./climb { Climb }
 import ./curve
 import ./envelope
 import ./learner { Learner, first_recommendation }
@@ -26,15 +28,15 @@ import ./rate
 import ./snapshot { SavedKind, SavedPolicy, Snapshot }
 import ./trials { TrialBudget }
 
-pub type Grant = learner.Grant
+pub type Grant = answers.Grant
 pub type Outcome = calls.Outcome
 pub type Point = curve.Point
 pub type Policy = settings.Policy
 pub type PolicyError = settings.PolicyError
 pub type Rate = rate.Rate
-pub type Recommendation = learner.Recommendation
+pub type Recommendation = answers.Recommendation
 pub type SaveError = envelope.SaveError
-pub type Status = learner.Status
+pub type Status = answers.Status
 
 // The timeouts of any number of kinds of operation, which share a policy and nothing else.
 pub type Timeouts { pub readonly policy: Policy, learners: Map<Text, Learner> }
@@ -75,21 +77,14 @@ pub fn Timeouts.grant(edit self, kind: Str) -> Grant {
   claim result.status == recommended.status
   claim if result.is_trial {
     result.timeout > recommended.timeout
-      and learner.is_trial_length(result.timeout, recommended, @longest_cutoff(kind), @policy, none)
+      and climb.is_trial_length(result.timeout, (old self).climb(kind), recommended, @policy, none)
   } else {
     result.timeout == recommended.timeout
   }
 
   claim @recommend(kind) == recommended
-  claim @longest_cutoff(kind) == (old self).longest_cutoff(kind)
   claim @history(kind) == (old self).history(kind)
-  claim @wait_limit(kind) == learner.limit_after(
-    result,
-    recommended,
-    @longest_cutoff(kind),
-    @policy,
-    (old self).wait_limit(kind),
-  )
+  claim @climb(kind) == climb.after_grant((old self).climb(kind), result, recommended, @policy)
   claim @holds(kind) and changes_only(kind, old self, self)
 
   // Each grant earns its share of a trial, and only loses it at max.
@@ -119,20 +114,13 @@ pub fn Timeouts.grant_within(edit self, kind: Str, time_left: Duration) -> Grant
   // No trial is spent on a call that can't see beyond the recommended timeout.
   claim if succeeds { result.is_trial == (result.timeout > recommended.timeout) }
   claim if succeeds and result.is_trial {
-    learner.is_trial_length(result.timeout, recommended, @longest_cutoff(kind), @policy, time_left)
+    climb.is_trial_length(result.timeout, (old self).climb(kind), recommended, @policy, time_left)
   }
 
   claim @recommend(kind) == recommended
-  claim @longest_cutoff(kind) == (old self).longest_cutoff(kind)
   claim @history(kind) == (old self).history(kind)
   claim if succeeds {
-    @wait_limit(kind) == learner.limit_after(
-      result,
-      recommended,
-      @longest_cutoff(kind),
-      @policy,
-      (old self).wait_limit(kind),
-    )
+    @climb(kind) == climb.after_grant((old self).climb(kind), result, recommended, @policy)
   }
 
   claim changes_only(kind, old self, self)
@@ -158,16 +146,14 @@ pub fn Timeouts.report(edit self, kind: Str, outcome: Outcome, elapsed: Duration
   }
 
   claim if succeeds {
-    @longest_cutoff(kind) == learner.cutoff_after(
+    @climb(kind) == climb.after_report(
+      (old self).climb(kind),
       Call { outcome, elapsed },
       @recommend(kind).status,
-      (old self).longest_cutoff(kind),
-      @wait_limit(kind),
     )
   }
 
   claim @credit(kind) == (old self).credit(kind)
-  claim @wait_limit(kind) == (old self).wait_limit(kind)
   claim changes_only(kind, old self, self)
 
   // The timeout only shrinks to one that meets the target, and only rises to let a call finish.
@@ -296,14 +282,9 @@ internal spec fn Timeouts.trials(self, kind: Str) -> TrialBudget {
   if @learners.get(kind) is some(found) { found.trials } else { TrialBudget.new() }
 }
 
-// The most that a kind's waits count for in the climb, or 0s if it has had no trial.
-internal spec fn Timeouts.wait_limit(self, kind: Str) -> Duration {
-  if @learners.get(kind) is some(found) { found.wait_limit } else { 0s }
-}
-
-// The wait that a kind's trials climb from, or 0s if there's none.
-internal spec fn Timeouts.longest_cutoff(self, kind: Str) -> Duration {
-  if @learners.get(kind) is some(found) { found.longest_cutoff } else { 0s }
+// How long a kind's trials are.
+internal spec fn Timeouts.climb(self, kind: Str) -> Climb {
+  if @learners.get(kind) is some(found) { found.climb } else { Climb.new() }
 }
 
 spec fn describes(saved: Snapshot, timeouts: Timeouts) -> Bool {
