@@ -72,58 +72,23 @@ pub fn Timeouts.new(policy: Policy) -> Timeouts fails PolicyError {
 // Returns the timeout for a call that's about to be made, which now and then is a longer trial.
 // Ask once for each call, since the trials' share is a share of these grants.
 pub fn Timeouts.grant(edit self, kind: Str) -> Grant {
-  spec recommended = (old self).recommend(kind)
-  claim @policy.min <= result.timeout <= @policy.max
-  claim result.status == recommended.status
-  claim if result.is_trial {
-    result.timeout > recommended.timeout
-      and climb.is_trial_length(result.timeout, (old self).climb(kind), recommended, @policy, none)
-  } else {
-    result.timeout == recommended.timeout
-  }
-
-  claim @recommend(kind) == recommended
-  claim @history(kind) == (old self).history(kind)
-  claim @climb(kind) == climb.after_grant((old self).climb(kind), result, recommended, @policy)
-  claim @holds(kind) and changes_only(kind, old self, self)
-
-  // Each grant earns its share of a trial, and only loses it at max.
-  spec earned = (old self).credit(kind) + old @policy.trial_share.units
-  claim @credit(kind) + (if result.is_trial { 1_000_000 } else { 0 }) <= earned
-  claim if @recommend(kind).timeout < @policy.max {
-    @credit(kind) + (if result.is_trial { 1_000_000 } else { 0 }) == earned
-  }
+  claim is_right_grant(result, kind, none, old self)
+  claim is_counted(result, kind, none, old self, self)
 
   @learners.get_or_insert_by(kind, () => Learner.new(@policy)).grant()
 }
 
 // Like `grant`, for a call that has only this much time left. It gets the same timeout, or its time
 // left if that's shorter. If a trial is due, and the time left is no more than the recommended
-// timeout, the trial waits for the kind's next grant. Don't make or report a call that's refused.
+// timeout, the trial waits for the kind's next call that can use it. Don't make or report a call
+// that's refused.
 pub fn Timeouts.grant_within(edit self, kind: Str, time_left: Duration) -> Grant
     fails TooLittleTime {
-  spec recommended = (old self).recommend(kind)
   claim fails == (time_left <= 0s or time_left < @policy.min)
-  claim if fails { identical(self, old self) } else { @holds(kind) }
-  claim if succeeds {
-    result.timeout <= time_left and @policy.min <= result.timeout <= @policy.max
-  }
-
-  claim if succeeds { result.status == recommended.status }
-
-  // No trial is spent on a call that can't see beyond the recommended timeout.
-  claim if succeeds { result.is_trial == (result.timeout > recommended.timeout) }
-  claim if succeeds and result.is_trial {
-    climb.is_trial_length(result.timeout, (old self).climb(kind), recommended, @policy, time_left)
-  }
-
-  claim @recommend(kind) == recommended
-  claim @history(kind) == (old self).history(kind)
-  claim if succeeds {
-    @climb(kind) == climb.after_grant((old self).climb(kind), result, recommended, @policy)
-  }
-
-  claim changes_only(kind, old self, self)
+  claim if fails { identical(self, old self) }
+  claim if succeeds { result.timeout <= time_left }
+  claim if succeeds { is_right_grant(result, kind, time_left, old self) }
+  claim if succeeds { is_counted(result, kind, time_left, old self, self) }
 
   if time_left < @policy.min { fail TooLittleTime { time_left, min: @policy.min } }
   @learners.get_or_insert_by(kind, () => Learner.new(@policy)).grant(time_left)
@@ -285,6 +250,44 @@ internal spec fn Timeouts.trials(self, kind: Str) -> TrialBudget {
 // How long a kind's trials are.
 internal spec fn Timeouts.climb(self, kind: Str) -> Climb {
   if @learners.get(kind) is some(found) { found.climb } else { Climb.new() }
+}
+
+// Whether a grant is within the bounds, and is either a trial of the right length or the
+// recommended timeout, shortened to any time left.
+spec fn is_right_grant(grant: Grant, kind: Str, time_left: Duration?, before: Timeouts) -> Bool {
+  policy = before.policy
+  recommended = before.recommend(kind)
+  policy.min <= grant.timeout <= policy.max
+    and grant.status == recommended.status
+    and if grant.is_trial {
+      // No trial is spent on a call that can't see beyond the recommended timeout.
+      grant.timeout > recommended.timeout
+        and climb.is_trial_length(grant.timeout, before.climb(kind), recommended, policy, time_left)
+    } else {
+      grant.timeout == min(recommended.timeout, time_left else policy.max)
+    }
+}
+
+// Whether a grant has counted toward its kind's trials and its climb, and changed nothing else.
+// Each earns its share of a trial, and only loses it if max or the time left has no room for one.
+spec fn is_counted(
+  grant: Grant,
+  kind: Str,
+  time_left: Duration?,
+  before: Timeouts,
+  after: Timeouts,
+) -> Bool {
+  policy = before.policy
+  recommended = before.recommend(kind)
+  has_room = recommended.timeout < min(time_left else policy.max, policy.max)
+  spent = if grant.is_trial { 1_000_000 } else { 0 }
+  balance = before.credit(kind) + policy.trial_share.units - spent
+  (if has_room { after.credit(kind) == balance } else { after.credit(kind) <= balance })
+    and after.climb(kind) == climb.after_grant(before.climb(kind), grant, recommended, policy)
+    and after.recommend(kind) == recommended
+    and after.history(kind) == before.history(kind)
+    and after.holds(kind)
+    and changes_only(kind, before, after)
 }
 
 spec fn describes(saved: Snapshot, timeouts: Timeouts) -> Bool {
