@@ -3,7 +3,7 @@
 part of proved
 
 // A save always opens, under any policy that's accepted, and each kind keeps just this much.
-pub fn restarted(before: Timeouts, policy: Policy) -> Timeouts {
+pub fn save_opens_under_any_policy(before: Timeouts, policy: Policy) -> Timeouts {
   claim fails == (policy.problem() is not none)
   claim if succeeds {
     result.policy == policy and every kind: Text { is_kept(before, result, kind) }
@@ -34,10 +34,10 @@ spec fn is_kept(before: Timeouts, after: Timeouts, kind: Str) -> Bool {
 }
 
 // Under the same policy, a restart keeps everything.
-pub fn restart(edit timeouts: Timeouts) {
+pub fn restart_keeps_everything(edit timeouts: Timeouts) {
   claim are_alike(timeouts, old timeouts)
 
-  after = restarted(timeouts, timeouts.policy) catch _ { never }
+  after = save_opens_under_any_policy(timeouts, timeouts.policy) catch _ { never }
   prove every kind: Text { is_alike(after, timeouts, kind) } by {
     all_is_kept(timeouts, after, kind)
   }
@@ -65,7 +65,7 @@ pub fn restarts_go_unnoticed(start: Timeouts, steps: [Step], kind: Str) -> Bool 
         broken.forget(name)
         unbroken.forget(name)
       }
-      :restart => restart(edit broken)
+      :restart => restart_keeps_everything(edit broken)
     }
   }
 
@@ -110,10 +110,10 @@ spec fn is_alike(a: Timeouts, b: Timeouts, kind: Str) -> Bool {
 pub type Damage = cut_to(Size) | added(List<u8>) | changed(Size, u8)
 
 // A save that's cut short, has bytes added or has one byte changed is never accepted, under any
-// policy. This returns whether the save was accepted although the damage had altered it.
-pub fn accepts_damage(timeouts: Timeouts, damage: Damage, policy: Policy) -> Bool {
+// policy. This returns whether the save was refused, or the damage had left it as it was.
+pub fn damaged_save_is_refused(timeouts: Timeouts, damage: Damage, policy: Policy) -> Bool {
   claim fails == (policy.problem() is not none)
-  claim if succeeds { not result }
+  claim if succeeds { result }
 
   save = timeouts.save()
   var damaged = copy save
@@ -126,6 +126,6 @@ pub fn accepts_damage(timeouts: Timeouts, damage: Damage, policy: Policy) -> Boo
     }
   }
 
-  _ = Timeouts.restore(policy, damaged) catch SaveError(_) { return false }
-  damaged != save
+  _ = Timeouts.restore(policy, damaged) catch SaveError(_) { return true }
+  damaged == save
 }
