@@ -254,7 +254,12 @@ internal spec fn Timeouts.climb(self, kind: Str) -> Climb {
 
 // Whether a grant is within the bounds, and is either a trial of the right length or the
 // recommended timeout, shortened to any time left.
-spec fn is_right_grant(grant: Grant, kind: Str, time_left: Duration?, before: Timeouts) -> Bool {
+internal spec fn is_right_grant(
+  grant: Grant,
+  kind: Str,
+  time_left: Duration?,
+  before: Timeouts,
+) -> Bool {
   policy = before.policy
   recommended = before.recommend(kind)
   policy.min <= grant.timeout <= policy.max
@@ -270,7 +275,7 @@ spec fn is_right_grant(grant: Grant, kind: Str, time_left: Duration?, before: Ti
 
 // Whether a grant has counted toward its kind's trials and its climb, and changed nothing else.
 // Each earns its share of a trial, and only loses it if max or the time left has no room for one.
-spec fn is_counted(
+internal spec fn is_counted(
   grant: Grant,
   kind: Str,
   time_left: Duration?,

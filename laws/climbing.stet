@@ -27,14 +27,9 @@ pub fn trials_keep_climbing(
     }
 
     if timeouts.recommend(kind).status is not :not_reached { return none }
-    match step {
-      :grant(name, time_left) => {
-        grant = ask(edit timeouts, name, time_left) catch _ { continue }
-        if name == kind and grant.is_trial { return Trial { length: grant.timeout, time_left } }
-      }
-      :report(name, outcome, ran) => timeouts.report(name, outcome, ran) catch _ {}
-      :forget(name) => timeouts.forget(name)
-      :restart => restart_keeps_everything(edit timeouts)
+    grant = take_step(edit timeouts, step, kind) else continue
+    if grant.is_trial {
+      return Trial { length: grant.timeout, time_left: step.time_left() }
     }
   }
 
@@ -62,19 +57,11 @@ pub fn climb_survives_shortened_trials(
   for step in during {
     invariant timeouts.climb(kind).wait_limit >= first.timeout
 
-    match step {
-      :grant(name, time_left) => {
-        var plain = copy timeouts
-        grant = ask(edit timeouts, name, time_left) catch _ { continue }
-        if name != kind or not grant.is_trial { continue }
-        if grant == plain.grant(kind) and grant.timeout < first.timeout { return none }
-      }
-      :report(name, outcome, ran) => timeouts.report(name, outcome, ran) catch _ {}
-      :forget(name) => {
-        if name == kind { return none }
-        timeouts.forget(name)
-      }
-      :restart => restart_keeps_everything(edit timeouts)
+    if step.forgets(kind) { return none }
+    var plain = copy timeouts
+    grant = take_step(edit timeouts, step, kind) else continue
+    if grant.is_trial and grant == plain.grant(kind) and grant.timeout < first.timeout {
+      return none
     }
   }
 

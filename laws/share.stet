@@ -46,30 +46,16 @@ pub fn trials_stay_near_share(edit timeouts: Timeouts, steps: [Step], kind: Str)
     invariant was_interrupted
       or long * 1_000_000 + timeouts.credit(kind) >= (grants - hurried) * share + saved
 
-    match step {
-      :grant(name, time_left) => {
-        recommended = timeouts.recommend(name).timeout
-        grant = ask(edit timeouts, name, time_left) catch _ { continue }
-        if name != kind { continue }
-        grants += 1
-        if grant.timeout > recommended { long += 1 }
-        if time_left is some(left) and left <= recommended { hurried += 1 }
-        if recommended == timeouts.policy.max { was_interrupted = true }
-      }
-      :report(name, outcome, elapsed) => timeouts.report(name, outcome, elapsed) catch _ {}
-      :forget(name) => {
-        timeouts.forget(name)
-        if name == kind { was_interrupted = true }
-      }
-      :restart => restart_keeps_everything(edit timeouts)
-    }
+    recommended = timeouts.recommend(kind).timeout
+    if step.forgets(kind) { was_interrupted = true }
+    grant = take_step(edit timeouts, step, kind) else continue
+    grants += 1
+    if grant.timeout > recommended { long += 1 }
+    if step.time_left() is some(left) and left <= recommended { hurried += 1 }
+    if recommended == timeouts.policy.max { was_interrupted = true }
   }
 
   Tally { grants, long, hurried, was_interrupted }
-}
-
-spec fn is_grant_of(step: Step, kind: Str, policy: Policy) -> Bool {
-  step is :grant(name, time_left) and name == kind and not is_refused(time_left, policy)
 }
 
 // How far one kind's timeouts went, beside how long its calls had been seen to need.
@@ -105,22 +91,16 @@ pub fn only_trials_look_further(policy: Policy, steps: [Step], kind: Str) -> Rea
       call.outcome is not :finished or call.elapsed <= longest_finish
     }
 
-    match step {
-      :grant(name, time_left) => {
-        grant = ask(edit timeouts, name, time_left) catch _ { continue }
-        if name != kind { continue }
-        grants += 1
-        if grant.timeout > max(first, longest_finish + 1us) { speculative += 1 }
-      }
-      :report(name, outcome, elapsed) => {
-        before = timeouts.recommend(kind).timeout
-        timeouts.report(name, outcome, elapsed) catch _ { continue }
-        if name == kind and outcome is :finished { longest_finish = max(longest_finish, elapsed) }
-        after = timeouts.recommend(kind).timeout
-        if after > before { highest_rise = max(highest_rise, after) }
-      }
-      :forget(name) => timeouts.forget(name)
-      :restart => restart_keeps_everything(edit timeouts)
+    before = timeouts.recommend(kind).timeout
+    if take_step(edit timeouts, step, kind) is some(grant) {
+      grants += 1
+      if grant.timeout > max(first, longest_finish + 1us) { speculative += 1 }
+    }
+
+    if step is :report(name, outcome, elapsed) {
+      if name == kind and outcome is :finished { longest_finish = max(longest_finish, elapsed) }
+      after = timeouts.recommend(kind).timeout
+      if after > before { highest_rise = max(highest_rise, after) }
     }
   }
 
