@@ -5,6 +5,7 @@ A timeout that's learned only from successful calls keeps shrinking, because the
 
 Add it with `stet add DIR scope/timeouts`, where DIR is this folder.
 
+<!-- example: first -->
 ```stet
 import scope/timeouts { Policy, Timeouts }
 import tasks
@@ -77,6 +78,7 @@ A call only counts once it's reported. In a burst, the fast calls are reported f
 ## Across a restart
 Save as your program ends, or now and then, and restore as it starts.
 
+<!-- example: restart -->
 ```stet
 import io
 import scope/timeouts { Policy, SaveError, Timeouts }
@@ -145,6 +147,7 @@ A save takes about 7 bytes a call. For a window of 100,000 calls, or 200 kinds o
 ## With a deadline
 If a call is made for a request that has its own deadline, say how much time it has left.
 
+<!-- example: deadline -->
 ```stet
 import scope/timeouts { Outcome, Policy, Timeouts }
 import tasks
@@ -197,6 +200,7 @@ If the deadline isn't your task's own, pass `deadline - start` as the time left.
 ## Raising an alarm
 This goes off when more than half of the calls in a kind's window timed out or were canceled.
 
+<!-- example: alarm -->
 ```stet
 import scope/timeouts { Timeouts }
 
@@ -249,8 +253,8 @@ Each of these holds for any policy that's accepted, and any calls, with or witho
 - Nothing done to one kind changes another, and a refused grant or report changes nothing.
 - `kinds` lists just the kinds that have had a grant or an accepted report and weren't then forgotten, once each, in the order of their bytes.
 - A policy is refused only if it breaks a rule that a `PolicyError` names, and is always refused if it does. `restore` refuses it whatever the save is.
-- The demo's `timed_search` reports every call that it's granted, even one that fails. The first example never ends with a grant that has no report after it. test/readme.sh proves that, and also runs the example and counts its reports.
-- Once its work has reported a call, the restart example tries to save, whether that work then returns or fails. test/readme.sh proves that too. That the save succeeds after SIGTERM is only tested.
+- The demo's `timed_search` reports every call that it's granted, even one that fails. The first example never ends with a grant that has no report after it. test/first_example.sh proves that, and also runs the example and counts its reports.
+- Once its work has reported a call, the restart example tries to save, whether that work then returns or fails. test/restart_example.sh proves that too. That the save succeeds after SIGTERM is only tested.
 
 And of saves:
 
@@ -276,3 +280,16 @@ The proofs are about the calls as they're reported. They can't tell whether you 
 - The wording of errors, that `new` and `restore` pass on the right one, which outcome the examples report, and the rest of the examples and the demo.
 
 The whole package is also compared with a plain model, under random policies with windows from 1 to 24, across restarts and changes of policy, and at the default window of 1,000. The curve is compared with a published one.
+
+## Working on the package
+A change has to pass `stet prove --thorough`, and then `stet test --thorough --scripts`. There's both a tests/ and a test/ because Stet treats them differently.
+
+| Where | What's there |
+|-|-|
+| timeouts.stet | All that users can import. The other modules beside it are private. |
+| x.tests, beside x.stet | The tests of that module, which can see inside it. model.tests has the plain model. |
+| tests/ | Tests that use the package as its users do, and their helpers. `stet test` runs them. |
+| test/ | Scripts that build and run real programs, which only run with `--scripts`. One checks the speed of saves, and the others each try the example here that's marked with their name. |
+| proved.stet, laws/ | The laws about the whole package. |
+| proofs/ | The lemmas behind the claims, and the proofs that Stet has saved. |
+| saved/ | Stet's record of the types in a save, which `stet accept` writes. |

@@ -1,4 +1,4 @@
-// Tests of README.md's fourth example.
+// Tests of README.md's alarm example.
 
 import random
 import scope/timeouts { Outcome, Policy, Recommendation }

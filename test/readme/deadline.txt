@@ -1,4 +1,4 @@
-// Tests of README.md's third example, with a search that needs 700ms.
+// Tests of README.md's deadline example, with a search that needs 700ms.
 
 import system { FakeStdout }
 
