@@ -25,19 +25,13 @@ There are none.
 12. Later versions open today's saves.
 
 ## Other rules that a user would notice
-- Trials come at uneven intervals, and the same calls always get the same ones.
-- A report doesn't say which grant it's for, so trials climb from the times that are reported. A
-  trial that's reported as timed out before its timeout counts only for that shorter wait.
 - A trial whose time left is exactly its length isn't shortened.
-- A grant's `status` is that of the recommended timeout, even if the grant is longer or shorter.
 - A trial that falls due while the recommended timeout is `max` is dropped, whatever the time left.
 - The curve takes a reported time as it is, even if it's above `max` or no timeout was granted
   for it.
 - A call that's cut off at the same time as another finishes counts as the longer of the two.
 - A save holds only the calls in the window, so those that a smaller window dropped don't come back
   under a larger one.
-- A saved timeout that equals the old starting timeout becomes the new one even if it was learned,
-  as when a kind is on target at a `min` that's also `initial`.
 - A kind whose trial has had to wait keeps its drawn intervals, even if no later call gives a time
   left, until it's forgotten or restored under another `trial_share`.
 - Two sets that hold the same things may save as different bytes, if their kinds came in another

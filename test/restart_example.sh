@@ -2,6 +2,17 @@
 # README.md's restart example has to keep what it learned, however its work ends.
 . test/readme/common.sh
 
+# As it's shown, in a new tool project, with the one line that README.md says to add.
+cd "$(mktemp -d "$scratch/XXXXXX")"
+stet new . tool empty
+stet add "$package" scope/timeouts
+print_example restart > src/main.stet
+sed -e '/^limits /a\
+  may edit timeouts.save' package.stet > with_line
+mv with_line package.stet
+test "$(stet run)" = 100ms
+test -s timeouts.save
+
 # The lines of the example that stand for a user's own work.
 work='/Grant and report/,/NoAnswer/'
 
