@@ -274,7 +274,8 @@ internal spec fn is_right_grant(
 }
 
 // Whether a grant has counted toward its kind's trials and its climb, and changed nothing else.
-// Each earns its share of a trial, and only loses it if max or the time left has no room for one.
+// It gets a trial that's due, and keeps the share that it earns, unless max or the time left has no
+// room for a trial.
 internal spec fn is_counted(
   grant: Grant,
   kind: Str,
@@ -287,7 +288,8 @@ internal spec fn is_counted(
   has_room = recommended.timeout < min(time_left else policy.max, policy.max)
   spent = if grant.is_trial { 1_000_000 } else { 0 }
   balance = before.credit(kind) + policy.trial_share.units - spent
-  (if has_room { after.credit(kind) == balance } else { after.credit(kind) <= balance })
+  grant.is_trial == (has_room and before.trials(kind).is_due(policy.trial_share))
+    and (if has_room { after.credit(kind) == balance } else { after.credit(kind) <= balance })
     and after.climb(kind) == climb.after_grant(before.climb(kind), grant, recommended, policy)
     and after.recommend(kind) == recommended
     and after.history(kind) == before.history(kind)

@@ -80,8 +80,11 @@ fn grant_both(edit a: Timeouts, edit b: Timeouts, kind: Str, time_left: Duration
   proved require are_alike(a, b)
   claim result and are_alike(a, b)
 
+  prove is_alike(a, b, kind)
   from_a = some(ask(edit a, kind, time_left)) catch _ { none }
   from_b = some(ask(edit b, kind, time_left)) catch _ { none }
+  prove a.trials(kind) == b.trials(kind)
+  prove from_a == from_b and is_alike(a, b, kind)
   from_a == from_b
 }
 
